@@ -1,0 +1,39 @@
+// A device belongs to the household for a while after a member uses it at home.
+part of household
+
+pub data Tie { home: Network, checked_in_on: Date }
+
+// Returns the devices that still belong to the household, in the order that they were first tied.
+pub fn Household.tied_devices(self, date: Date) -> List<DeviceId> {
+  @ties.keys().filter(device => @is_tied(device, date))
+}
+
+pub fn Household.is_tied(self, device: DeviceId, date: Date) -> Bool {
+  @ties.get(device) is some(tie) and time.days_between(tie.checked_in_on, date) <= @policy.tie_days
+}
+
+fn Household.is_at_home(self, visit: Visit) -> Bool {
+  @is_member(visit.member) and visit.network == @home
+}
+
+// Returns true if the member is at one of their homes, and then ties the device to it.
+pub fn Household.check_in(edit self, visit: Visit) -> Bool {
+  claim result == (old self).is_at_home(visit)
+  claim identical(self, Household { ..old self, ties: @ties })
+  claim if result { @is_tied(visit.device, visit.date) } else { identical(self, old self) }
+
+  // A check-in never shortens a tie, even if it arrives late.
+  claim every device: DeviceId, date: Date {
+    if (old self).is_tied(device, date) { @is_tied(device, date) }
+  }
+
+  if not @is_at_home(visit) { return false }
+
+  is_late =
+    @ties.get(visit.device) is some(tie) and time.days_between(tie.checked_in_on, visit.date) < 0
+  if not is_late {
+    @ties[visit.device] = Tie { home: visit.network, checked_in_on: visit.date }
+  }
+
+  true
+}

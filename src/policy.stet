@@ -1,0 +1,5 @@
+// The grace periods and limits that the service supplies.
+pub data Policy {
+  // How many days a device stays tied to a home, after the date on which it checked in there.
+  tie_days: Size,
+}
