@@ -4,7 +4,7 @@ import ./household { Household, Visit }
 import ./names { DeviceId, MemberId, Network }
 import ./policy { Policy }
 
-pub const usual_policy = Policy { tie_days: 30 }
+pub const usual_policy = Policy { tie_days: 30, grace_days: 7 }
 
 // Day 0 is 1 January 2027.
 pub fn day(number: Int) -> Date {

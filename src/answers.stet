@@ -1,0 +1,20 @@
+// What the library says about an attempt to watch.
+import time { Date }
+
+pub type Answer = allow(Allowed) | verify(Warned) | refuse(Refused)
+
+pub data Allowed { basis: Basis }
+
+// This is the warning, so the service has to show it. On the last day of grace, 0 days are left.
+pub data Warned { reason: Reason, remedy: Remedy, grace_days_left: Int }
+
+pub data Refused { reason: Reason, remedy: Remedy, warned_on: Date }
+
+// Why watching is allowed.
+pub type Basis = home | tied_device
+
+// Why it isn't.
+pub type Reason = not_a_member | away_from_home
+
+// The simplest way to restore access.
+pub type Remedy = ask_for_invitation | check_in_at_home

@@ -1,0 +1,33 @@
+// Warnings, and the grace periods that they start.
+part of household
+
+// Whom a warning is for. A member is warned about each device. Anyone else is warned once, with no
+// device, so that changing devices doesn't win them a new grace period.
+data Addressee { person: MemberId, device: DeviceId? }
+
+fn Household.addressee(self, person: MemberId, device: DeviceId) -> Addressee {
+  Addressee { person, device: if @is_member(person) { device } else { none } }
+}
+
+// Returns the date of the warning that stands against this person on this device.
+pub fn Household.warned_on(self, person: MemberId, device: DeviceId) -> Date? {
+  date = try @warnings.get(@addressee(person, device))
+
+  // The device wasn't tied when a member was warned. If its tie now reaches that date, it has been
+  // home since, and the member is owed a new warning.
+  if @is_member(person) and @is_tied(device, date) { none } else { date }
+}
+
+// Warns the viewer, unless a warning stands already, and returns the date of the one that stands.
+fn Household.warn(edit self, visit: Visit) -> Date {
+  if @warned_on(visit.member, visit.device) is some(date) { return date }
+
+  @warnings[@addressee(visit.member, visit.device)] = visit.date
+  visit.date
+}
+
+// Returns none once the grace period has ended.
+fn Household.grace_days_left(self, warned_on: Date, date: Date) -> Int? {
+  days_left = @policy.grace_days - time.days_between(warned_on, date)
+  if days_left >= 0 { days_left } else { none }
+}
