@@ -1,7 +1,10 @@
 // What the library says about an attempt to watch.
+import json { Json }
 import time { Date }
 
 pub type Answer = allow(Allowed) | verify(Warned) | refuse(Refused)
+
+pub Answer is Json { tag = :member("result") }
 
 pub data Allowed { basis: Basis }
 
