@@ -2,3 +2,9 @@
 {"event":"watch","date":"2027-01-20","member":"ann","device":"phone","network":"train"}
 {"event":"watch","date":"2027-02-01","member":"ann","device":"phone","network":"hotel"}
 {"event":"watch","date":"2027-02-09","member":"ann","device":"phone","network":"hotel"}
+{"event":"invite","date":"2027-03-01","member":"kit","role":"child"}
+{"event":"watch","date":"2027-03-02","member":"kit","device":"tablet","network":"elm"}
+{"event":"accept_invitation","date":"2027-03-02","member":"kit"}
+{"event":"check_in","date":"2027-03-02","member":"kit","device":"tablet","network":"elm"}
+{"event":"list_devices","date":"2027-03-02"}
+{"event":"remove_member","member":"ann"}

@@ -3,6 +3,8 @@
   "home": "elm",
   "policy": {
     "tie_days": 30,
-    "grace_days": 7
+    "grace_days": 7,
+    "max_members": 4,
+    "invitation_days": 14
   }
 }

@@ -20,4 +20,8 @@ pub type Basis = home | tied_device
 pub type Reason = not_a_member | away_from_home
 
 // The simplest way to restore access.
-pub type Remedy = ask_for_invitation | check_in_at_home
+pub type Remedy =
+  | accept_invitation
+  | ask_for_invitation
+  | get_own_plan  // The household is full.
+  | check_in_at_home

@@ -2,21 +2,43 @@
 import json { Json }
 import time { Date }
 import ./answers { Answer }
-import ./household { Household, Visit }
-import ./names { DeviceId }
+import ./household { Household, Role, Visit }
+import ./names { DeviceId, MemberId }
+import ./rejections { Rejection }
 
-pub type Event = watch(Visit) | check_in(Visit) | list_devices(OnDate)
+pub type Event =
+  | watch(Visit)
+  | check_in(Visit)
+  | list_devices(OnDate)
+  | invite(Invite)
+  | accept_invitation(MemberOnDate)
+  | remove_member(OneMember)
 
 pub Event is Json { tag = :member("event") }
 
 pub data OnDate { date: Date }
+pub data OneMember { member: MemberId }
+pub data MemberOnDate { date: Date, member: MemberId }
+pub data Invite { date: Date, member: MemberId, role: Role }
 
-pub type Outcome = answered(Answer) | checked_in(is_at_home: Bool) | devices(List<DeviceId>)
+pub type Outcome =
+  | answered(Answer)
+  | checked_in(is_at_home: Bool)
+  | devices(List<DeviceId>)
+  | done
+  | rejected(Rejection)
 
 pub fn apply(edit plan: Household, event: Event) -> Outcome {
   match event {
-    :watch(visit) => :answered(plan.watch(visit))
-    :check_in(visit) => :checked_in(plan.check_in(visit))
-    :list_devices(on) => :devices(plan.tied_devices(on.date))
+    :watch(visit) => return :answered(plan.watch(visit))
+    :check_in(visit) => return :checked_in(plan.check_in(visit))
+    :list_devices(on) => return :devices(plan.tied_devices(on.date))
+    :invite(invite) => plan.invite(invite.member, invite.role, invite.date)
+    :accept_invitation(reply) => plan.accept_invitation(reply.member, reply.date)
+    :remove_member(leaver) => plan.remove_member(leaver.member)
+  } catch rejection {
+    return :rejected(rejection)
   }
+
+  :done
 }

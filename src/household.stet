@@ -6,22 +6,40 @@ import time { Date }
 import ./answers { Allowed, Answer, Basis, Reason, Refused, Remedy, Warned }
 import ./names { DeviceId, MemberId, Network }
 import ./policy { Policy }
+import ./rejections { Rejection }
 
-part household/ties, household/warnings, household/watching
+part household/members, household/ties, household/warnings, household/watching
 
 pub type Household {
   pub readonly policy: Policy,
   pub readonly owner: MemberId,
   pub readonly home: Network,
+  pub readonly members: Map<MemberId, Member>,
+  pub readonly invitations: Map<MemberId, Invitation> = Map(),
   pub readonly ties: Map<DeviceId, Tie> = Map(),
   warnings: Map<Addressee, Date> = Map(),
 }
+  claim @members.has(@owner) and @members.size <= @policy.max_members
+
+  // A rejected change does nothing.
+  claim every pub method {
+    if fails { identical(self, old self) }
+  }
+
+  // The only way in is to accept an invitation.
+  claim every pub method except [accept_invitation] {
+    every person: MemberId {
+      if @is_member(person) { (old self).is_member(person) }
+    }
+  }
 
 pub fn Household.new(policy: Policy, owner: MemberId, home: Network) -> Household {
-  Household { policy, owner, home }
-}
+  claim every person: MemberId { result.is_member(person) == (person == owner) }
 
-pub fn Household.is_member(self, member: MemberId) -> Bool { member == @owner }
+  var members = Map<MemberId, Member>()
+  members[owner] = Member { role: :adult }
+  Household { policy, owner, home, members }
+}
 
 // Someone used a device on a network. That person needn't be in the household.
 pub data Visit { date: Date, member: MemberId, device: DeviceId, network: Network }

@@ -37,6 +37,8 @@ fn outcome_json(outcome: Outcome) -> Text {
     :checked_in(true) => `{"result":"at_home"}`
     :checked_in(false) => `{"result":"not_at_home"}`
     :devices(devices) => json.object().put("result", "devices").put("tied", devices).finish()
+    :done => `{"result":"done"}`
+    :rejected(reason) => json.object().put("result", "rejected").put("reason", reason.name).finish()
   }
 }
 

@@ -1,5 +1,7 @@
 import json { Json }
 
+pub type MemberLimit = Int where it >= 1
+
 // The grace periods and limits that the service supplies.
 pub data Policy {
   // How many days a device stays tied to a home, after the date on which it checked in there.
@@ -7,6 +9,12 @@ pub data Policy {
 
   // How many days of grace follow the date of a warning.
   grace_days: Size,
+
+  // How many members a household may have, counting its owner.
+  max_members: MemberLimit,
+
+  // How many days an invitation stays open, after the date on which it was sent.
+  invitation_days: Size,
 }
 
 pub Policy is Json

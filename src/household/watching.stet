@@ -44,7 +44,10 @@ fn Household.reason(self, visit: Visit) -> Reason {
 
 // Returns the simplest of the steps that would get this visit admitted.
 fn Household.remedy(self, visit: Visit) -> Remedy {
-  if not @is_member(visit.member) { return :ask_for_invitation }
+  if not @is_member(visit.member) {
+    if @obstacle_to_joining(visit.member, visit.date) is none { return :accept_invitation }
+    return if @is_full() { :get_own_plan } else { :ask_for_invitation }
+  }
 
   :check_in_at_home
 }

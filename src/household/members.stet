@@ -1,0 +1,60 @@
+// Who is in the household, and how they join and leave.
+part of household
+
+pub type Role = adult | child
+
+pub data Member { role: Role }
+
+pub data Invitation { role: Role, sent_on: Date }
+
+pub fn Household.is_member(self, person: MemberId) -> Bool { @members.has(person) }
+
+fn Household.is_full(self) -> Bool { @members.size >= @policy.max_members }
+
+// A new invitation replaces the person's last one. It doesn't hold a place for them.
+pub fn Household.invite(edit self, person: MemberId, role: Role, date: Date) {
+  if @is_member(person) { fail Rejection.already_a_member }
+  if @is_full() { fail Rejection.household_full }
+
+  @invitations[person] = Invitation { role, sent_on: date }
+}
+
+fn Household.obstacle_to_joining(self, person: MemberId, date: Date) -> Rejection? {
+  if @is_member(person) { return :already_a_member }
+  if @is_full() { return :household_full }
+
+  invitation = @invitations.get(person) else return :no_invitation
+  age = time.days_between(invitation.sent_on, date)
+  if age > @policy.invitation_days { :invitation_expired } else { none }
+}
+
+pub fn Household.accept_invitation(edit self, person: MemberId, date: Date) {
+  // Only someone with an unexpired invitation joins.
+  claim if succeeds {
+    (old @invitations).get(person) is some(invitation)
+      and time.days_between(invitation.sent_on, date) <= @policy.invitation_days
+  }
+
+  claim every other: MemberId {
+    @is_member(other) == ((old self).is_member(other) or (succeeds and other == person))
+  }
+
+  if @obstacle_to_joining(person, date) is some(rejection) { fail rejection }
+
+  invitation = @invitations.swap_remove(person) else panic("no invitation is an obstacle")
+  @members[person] = Member { role: invitation.role }
+}
+
+// Removes a member, or withdraws an invitation.
+pub fn Household.remove_member(edit self, person: MemberId) {
+  claim if succeeds { not @is_member(person) and not @invitations.has(person) }
+
+  if person == @owner { fail Rejection.owner_cannot_leave }
+  if not @is_member(person) and not @invitations.has(person) { fail Rejection.not_a_member }
+
+  @invitations.swap_remove(person)
+  if @members.swap_remove(person) is not none {
+    // A warning from before they joined says nothing about this removal.
+    @warnings.swap_remove(Addressee { person, device: none })
+  }
+}

@@ -1,0 +1,8 @@
+// Why a change to a household wasn't made. A rejected change leaves the household as it was.
+pub type Rejection =
+  | already_a_member
+  | household_full
+  | no_invitation
+  | invitation_expired
+  | not_a_member
+  | owner_cannot_leave
