@@ -8,3 +8,6 @@
 {"event":"check_in","date":"2027-03-02","member":"kit","device":"tablet","network":"elm"}
 {"event":"list_devices","date":"2027-03-02"}
 {"event":"remove_member","member":"ann"}
+{"event":"issue_pass","member":"ann","from":"2027-04-10","through":"2027-04-17"}
+{"event":"watch","date":"2027-04-10","member":"ann","device":"phone","network":"hotel"}
+{"event":"watch","date":"2027-04-10","member":"ann","device":"hotel-tv","network":"hotel"}

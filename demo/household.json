@@ -5,6 +5,8 @@
     "tie_days": 30,
     "grace_days": 7,
     "max_members": 4,
-    "invitation_days": 14
+    "invitation_days": 14,
+    "travel_days_per_year": 30,
+    "max_pass_days": 14
   }
 }

@@ -6,7 +6,7 @@ pub type Answer = allow(Allowed) | verify(Warned) | refuse(Refused)
 
 pub Answer is Json { tag = :member("result") }
 
-pub data Allowed { basis: Basis }
+pub data Allowed { basis: Basis, travel_days_left: Int }
 
 // This is the warning, so the service has to show it. On the last day of grace, 0 days are left.
 pub data Warned { reason: Reason, remedy: Remedy, grace_days_left: Int }
@@ -14,14 +14,15 @@ pub data Warned { reason: Reason, remedy: Remedy, grace_days_left: Int }
 pub data Refused { reason: Reason, remedy: Remedy, warned_on: Date }
 
 // Why watching is allowed.
-pub type Basis = home | tied_device
+pub type Basis = home | tied_device | travel_day
 
 // Why it isn't.
-pub type Reason = not_a_member | away_from_home
+pub type Reason = not_a_member | away_from_home | no_travel_days
 
 // The simplest way to restore access.
 pub type Remedy =
   | accept_invitation
   | ask_for_invitation
   | get_own_plan  // The household is full.
+  | get_travel_pass
   | check_in_at_home

@@ -2,7 +2,7 @@
 import json { Json }
 import time { Date }
 import ./answers { Answer }
-import ./household { Household, Role, Visit }
+import ./household { Household, Pass, Role, Visit }
 import ./names { DeviceId, MemberId }
 import ./rejections { Rejection }
 
@@ -13,6 +13,7 @@ pub type Event =
   | invite(Invite)
   | accept_invitation(MemberOnDate)
   | remove_member(OneMember)
+  | issue_pass(IssuePass)
 
 pub Event is Json { tag = :member("event") }
 
@@ -20,6 +21,7 @@ pub data OnDate { date: Date }
 pub data OneMember { member: MemberId }
 pub data MemberOnDate { date: Date, member: MemberId }
 pub data Invite { date: Date, member: MemberId, role: Role }
+pub data IssuePass { member: MemberId, from: Date, through: Date }
 
 pub type Outcome =
   | answered(Answer)
@@ -36,6 +38,8 @@ pub fn apply(edit plan: Household, event: Event) -> Outcome {
     :invite(invite) => plan.invite(invite.member, invite.role, invite.date)
     :accept_invitation(reply) => plan.accept_invitation(reply.member, reply.date)
     :remove_member(leaver) => plan.remove_member(leaver.member)
+    :issue_pass(IssuePass { member, from, through }) =>
+      plan.issue_pass(member, Pass { from, through })
   } catch rejection {
     return :rejected(rejection)
   }

@@ -2,11 +2,18 @@
 // the network "elm".
 import time { Date }
 import ./answers { Answer, Remedy }
-import ./household { Household, Role, Visit }
+import ./household { Household, Pass, Role, Visit }
 import ./names { DeviceId, MemberId, Network }
 import ./policy { Policy }
 
-pub const usual_policy = Policy { tie_days: 30, grace_days: 7, max_members: 4, invitation_days: 14 }
+pub const usual_policy = Policy {
+  tie_days: 30,
+  grace_days: 7,
+  max_members: 4,
+  invitation_days: 14,
+  travel_days_per_year: 30,
+  max_pass_days: 14,
+}
 
 // Day 0 is 1 January 2027.
 pub fn day(number: Int) -> Date {
@@ -16,6 +23,8 @@ pub fn day(number: Int) -> Date {
 pub fn visit(on_day: Int, member: MemberId, device: DeviceId, network: Network) -> Visit {
   Visit { date: day(on_day), member, device, network }
 }
+
+pub fn pass(from: Int, through: Int) -> Pass { Pass { from: day(from), through: day(through) } }
 
 pub fn family(policy: Policy = usual_policy) -> Household {
   var plan = Household(policy, "ann", "elm")

@@ -2,13 +2,13 @@
 //
 // It has no clock. Each call is judged by the date that it's given, and dates needn't come in
 // order, so a late or misdated event can't cut anyone's grace period short.
-import time { Date }
+import time { Date, Year }
 import ./answers { Allowed, Answer, Basis, Reason, Refused, Remedy, Warned }
 import ./names { DeviceId, MemberId, Network }
 import ./policy { Policy }
 import ./rejections { Rejection }
 
-part household/members, household/ties, household/warnings, household/watching
+part household/members, household/ties, household/travel, household/warnings, household/watching
 
 pub type Household {
   pub readonly policy: Policy,
@@ -17,9 +17,15 @@ pub type Household {
   pub readonly members: Map<MemberId, Member>,
   pub readonly invitations: Map<MemberId, Invitation> = Map(),
   pub readonly ties: Map<DeviceId, Tie> = Map(),
+  pub readonly passes: Map<MemberId, List<Pass>> = Map(),
+  pub readonly travel_dates: Map<(MemberId, Year), Set<Date>> = Map(),
   warnings: Map<Addressee, Date> = Map(),
 }
   claim @members.has(@owner) and @members.size <= @policy.max_members
+
+  // Nobody spends more than a year's allowance, and only watching spends any of it.
+  claim every _, dates in @travel_dates { dates.size <= @policy.travel_days_per_year }
+  claim every pub method except [watch] { identical(@travel_dates, old @travel_dates) }
 
   // A rejected change does nothing.
   claim every pub method {

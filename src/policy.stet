@@ -1,6 +1,6 @@
 import json { Json }
 
-pub type MemberLimit = Int where it >= 1
+pub type AtLeastOne = Int where it >= 1
 
 // The grace periods and limits that the service supplies.
 pub data Policy {
@@ -11,10 +11,16 @@ pub data Policy {
   grace_days: Size,
 
   // How many members a household may have, counting its owner.
-  max_members: MemberLimit,
+  max_members: AtLeastOne,
 
   // How many days an invitation stays open, after the date on which it was sent.
   invitation_days: Size,
+
+  // How many travel days each member may spend in a calendar year.
+  travel_days_per_year: Size,
+
+  // How many dates one travel pass may cover.
+  max_pass_days: AtLeastOne,
 }
 
 pub Policy is Json

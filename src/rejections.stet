@@ -6,3 +6,5 @@ pub type Rejection =
   | invitation_expired
   | not_a_member
   | owner_cannot_leave
+  | pass_ends_before_it_starts
+  | pass_too_long

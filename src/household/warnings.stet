@@ -26,6 +26,14 @@ fn Household.warn(edit self, visit: Visit) -> Date {
   visit.date
 }
 
+// A member who answers a warning with a pass is owed a new warning when that runs out.
+fn Household.lift_warning(edit self, visit: Visit) {
+  addressee = @addressee(visit.member, visit.device)
+  if @warnings.get(addressee) is some(date) and date <= visit.date {
+    @warnings.swap_remove(addressee)
+  }
+}
+
 // Returns none once the grace period has ended.
 fn Household.grace_days_left(self, warned_on: Date, date: Date) -> Int? {
   days_left = @policy.grace_days - time.days_between(warned_on, date)

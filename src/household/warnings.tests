@@ -5,10 +5,10 @@ test "an untied device is warned, and refused only after the last day of grace" 
   expect plan.watch(visit(0, "ann", "phone", "elm")) is :allow(Allowed { basis: :home, .. })
   expect plan.watch(visit(30, "ann", "phone", "inn")) is :allow(Allowed { basis: :tied_device, .. })
   expect plan.watch(visit(31, "ann", "phone", "inn"))
-    == :verify(Warned { reason: :away_from_home, remedy: :check_in_at_home, grace_days_left: 7 })
+    == :verify(Warned { reason: :away_from_home, remedy: :get_travel_pass, grace_days_left: 7 })
   expect plan.watch(visit(38, "ann", "phone", "inn")) is :verify(Warned { grace_days_left: 0, .. })
   expect plan.watch(visit(39, "ann", "phone", "inn"))
-    == :refuse(Refused { reason: :away_from_home, remedy: :check_in_at_home, warned_on: day(31) })
+    == :refuse(Refused { reason: :away_from_home, remedy: :get_travel_pass, warned_on: day(31) })
 }
 
 test "silent check-ins don't start the grace period" {

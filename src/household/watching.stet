@@ -9,13 +9,38 @@ pub fn Household.watch(edit self, visit: Visit) -> Answer {
       and time.days_between(refused.warned_on, visit.date) > @policy.grace_days
   }
 
-  // A member can always watch at home, and on a tied device.
+  // A member can always watch for free at home, and on a tied device.
   claim if @is_member(visit.member)
       and (visit.network == @home or (old self).is_tied(visit.device, visit.date)) {
-    result is :allow(_)
+    result is :allow(_) and identical(@travel_dates, old @travel_dates)
   }
 
-  if @admit(visit) is some(basis) { return :allow(Allowed { basis }) }
+  // The first travel answer on a date records that date, and takes one day from its member. No
+  // other answer takes any, and a recorded date is never forgotten.
+  spec is_travel = result is :allow(allowed) and allowed.basis == :travel_day
+  spec is_charged = is_travel and not (old self).has_spent(visit.member, visit.date)
+
+  claim every member: MemberId, date: Date {
+    @has_spent(member, date)
+      == ((old self).has_spent(member, date)
+        or (is_travel and member == visit.member and date == visit.date))
+  }
+
+  claim every member: MemberId, year: Year {
+    (old self).travel_days_left(member, year) - @travel_days_left(member, year)
+      == if is_charged and member == visit.member and year == visit.date.year { 1 } else { 0 }
+  }
+
+  // A day is spent only under a pass for that date.
+  claim if is_charged {
+    @passes.get(visit.member) is some(passes)
+      and any pass in passes { pass.from <= visit.date <= pass.through }
+  }
+
+  if @admit(visit) is some(basis) {
+    travel_days_left = @travel_days_left(visit.member, visit.date.year)
+    return :allow(Allowed { basis, travel_days_left })
+  }
 
   warned_on = @warn(visit)
   reason = @reason(visit)
@@ -26,20 +51,22 @@ pub fn Household.watch(edit self, visit: Visit) -> Answer {
   :verify(Warned { reason, remedy, grace_days_left })
 }
 
-// Lets a member in on the first basis that applies.
+// Lets a member in on the first basis that applies. The free ones come first.
 fn Household.admit(edit self, visit: Visit) -> Basis? {
   if not @is_member(visit.member) { return none }
   if @check_in(visit) { return :home }
   if @is_tied(visit.device, visit.date) { return :tied_device }
+  if not @spend_travel_day(visit.member, visit.date) { return none }
 
-  none
+  @lift_warning(visit)
+  :travel_day
 }
 
 // Says why a visit wasn't admitted.
 fn Household.reason(self, visit: Visit) -> Reason {
   if not @is_member(visit.member) { return :not_a_member }
 
-  :away_from_home
+  if @has_pass(visit.member, visit.date) { :no_travel_days } else { :away_from_home }
 }
 
 // Returns the simplest of the steps that would get this visit admitted.
@@ -48,6 +75,8 @@ fn Household.remedy(self, visit: Visit) -> Remedy {
     if @obstacle_to_joining(visit.member, visit.date) is none { return :accept_invitation }
     return if @is_full() { :get_own_plan } else { :ask_for_invitation }
   }
+
+  if @travel_days_left(visit.member, visit.date.year) > 0 { return :get_travel_pass }
 
   :check_in_at_home
 }

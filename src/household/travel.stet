@@ -1,0 +1,40 @@
+// Travel passes, and the days that are spent under them. Both outlast a membership, so leaving and
+// rejoining doesn't refill an allowance.
+part of household
+
+// Both dates are included.
+pub data Pass { from: Date, through: Date }
+
+// A pass costs nothing by itself. Only the dates on which it's needed are spent.
+pub fn Household.issue_pass(edit self, member: MemberId, pass: Pass) {
+  if not @is_member(member) { fail Rejection.not_a_member }
+
+  days = time.days_between(pass.from, pass.through) + 1
+  if days < 1 { fail Rejection.pass_ends_before_it_starts }
+  if days > @policy.max_pass_days { fail Rejection.pass_too_long }
+
+  @passes.get_or_insert(member, []).push(pass)
+}
+
+fn Household.has_pass(self, member: MemberId, date: Date) -> Bool {
+  @passes.get(member) is some(passes) and passes.any(pass => pass.from <= date <= pass.through)
+}
+
+pub fn Household.has_spent(self, member: MemberId, date: Date) -> Bool {
+  @travel_dates.get((member, date.year)) is some(dates) and dates.has(date)
+}
+
+pub fn Household.travel_days_left(self, member: MemberId, year: Year) -> Int {
+  claim 0 <= result <= @policy.travel_days_per_year
+
+  @policy.travel_days_per_year - (@travel_dates.get((member, year))?.size else 0)
+}
+
+// Returns true if the date is paid for, whether by this call or by an earlier one.
+fn Household.spend_travel_day(edit self, member: MemberId, date: Date) -> Bool {
+  if @has_spent(member, date) { return true }
+  if @travel_days_left(member, date.year) == 0 or not @has_pass(member, date) { return false }
+
+  @travel_dates.get_or_insert((member, date.year), Set()).add(date)
+  true
+}
