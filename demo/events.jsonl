@@ -11,3 +11,7 @@
 {"event":"issue_pass","member":"ann","from":"2027-04-10","through":"2027-04-17"}
 {"event":"watch","date":"2027-04-10","member":"ann","device":"phone","network":"hotel"}
 {"event":"watch","date":"2027-04-10","member":"ann","device":"hotel-tv","network":"hotel"}
+{"event":"request_second_home","member":"kit","network":"oak"}
+{"event":"watch","date":"2027-05-01","member":"kit","device":"dads-tv","network":"oak"}
+{"event":"approve_second_home","member":"kit","network":"oak"}
+{"event":"watch","date":"2027-05-01","member":"kit","device":"dads-tv","network":"oak"}

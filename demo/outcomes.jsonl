@@ -11,3 +11,7 @@
 {"result":"done"}
 {"result":"allow","basis":"travel_day","travel_days_left":29}
 {"result":"allow","basis":"travel_day","travel_days_left":29}
+{"result":"done"}
+{"result":"verify","reason":"away_from_home","remedy":"get_second_home_approved","grace_days_left":7}
+{"result":"done"}
+{"result":"allow","basis":"second_home","travel_days_left":30}

@@ -14,7 +14,7 @@ pub data Warned { reason: Reason, remedy: Remedy, grace_days_left: Int }
 pub data Refused { reason: Reason, remedy: Remedy, warned_on: Date }
 
 // Why watching is allowed.
-pub type Basis = home | tied_device | travel_day
+pub type Basis = home | second_home | tied_device | travel_day
 
 // Why it isn't.
 pub type Reason = not_a_member | away_from_home | no_travel_days
@@ -24,5 +24,7 @@ pub type Remedy =
   | accept_invitation
   | ask_for_invitation
   | get_own_plan  // The household is full.
+  | get_second_home_approved
   | get_travel_pass
+  | request_second_home
   | check_in_at_home

@@ -3,7 +3,7 @@ import json { Json }
 import time { Date }
 import ./answers { Answer }
 import ./household { Household, Pass, Role, Visit }
-import ./names { DeviceId, MemberId }
+import ./names { DeviceId, MemberId, Network }
 import ./rejections { Rejection }
 
 pub type Event =
@@ -14,6 +14,9 @@ pub type Event =
   | accept_invitation(MemberOnDate)
   | remove_member(OneMember)
   | issue_pass(IssuePass)
+  | request_second_home(SecondHome)
+  | approve_second_home(SecondHome)
+  | drop_second_home(SecondHome)
 
 pub Event is Json { tag = :member("event") }
 
@@ -22,6 +25,7 @@ pub data OneMember { member: MemberId }
 pub data MemberOnDate { date: Date, member: MemberId }
 pub data Invite { date: Date, member: MemberId, role: Role }
 pub data IssuePass { member: MemberId, from: Date, through: Date }
+pub data SecondHome { member: MemberId, network: Network }
 
 pub type Outcome =
   | answered(Answer)
@@ -40,6 +44,9 @@ pub fn apply(edit plan: Household, event: Event) -> Outcome {
     :remove_member(leaver) => plan.remove_member(leaver.member)
     :issue_pass(IssuePass { member, from, through }) =>
       plan.issue_pass(member, Pass { from, through })
+    :request_second_home(home) => plan.request_second_home(home.member, home.network)
+    :approve_second_home(home) => plan.approve_second_home(home.member, home.network)
+    :drop_second_home(home) => plan.drop_second_home(home.member, home.network)
   } catch rejection {
     return :rejected(rejection)
   }

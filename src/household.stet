@@ -8,7 +8,12 @@ import ./names { DeviceId, MemberId, Network }
 import ./policy { Policy }
 import ./rejections { Rejection }
 
-part household/members, household/ties, household/travel, household/warnings, household/watching
+part household/members
+part household/second_homes
+part household/ties
+part household/travel
+part household/warnings
+part household/watching
 
 pub type Household {
   pub readonly policy: Policy,
@@ -22,6 +27,11 @@ pub type Household {
   warnings: Map<Addressee, Date> = Map(),
 }
   claim @members.has(@owner) and @members.size <= @policy.max_members
+
+  // Only a child has a second home.
+  claim every _, member in @members {
+    member.role == :child or (member.second_home is none and member.requested_home is none)
+  }
 
   // Nobody spends more than a year's allowance, and only watching spends any of it.
   claim every _, dates in @travel_dates { dates.size <= @policy.travel_days_per_year }

@@ -8,3 +8,6 @@ pub type Rejection =
   | owner_cannot_leave
   | pass_ends_before_it_starts
   | pass_too_long
+  | not_a_child
+  | already_a_home
+  | not_requested

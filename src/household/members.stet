@@ -3,7 +3,7 @@ part of household
 
 pub type Role = adult | child
 
-pub data Member { role: Role }
+pub data Member { role: Role, second_home: Network? = none, requested_home: Network? = none }
 
 pub data Invitation { role: Role, sent_on: Date }
 

@@ -13,7 +13,8 @@ pub fn Household.is_tied(self, device: DeviceId, date: Date) -> Bool {
 }
 
 fn Household.is_at_home(self, visit: Visit) -> Bool {
-  @is_member(visit.member) and visit.network == @home
+  member = @members.get(visit.member) else return false
+  visit.network == @home or member.second_home == visit.network
 }
 
 // Returns true if the member is at one of their homes, and then ties the device to it.

@@ -9,9 +9,11 @@ pub fn Household.watch(edit self, visit: Visit) -> Answer {
       and time.days_between(refused.warned_on, visit.date) > @policy.grace_days
   }
 
-  // A member can always watch for free at home, and on a tied device.
-  claim if @is_member(visit.member)
-      and (visit.network == @home or (old self).is_tied(visit.device, visit.date)) {
+  // A member can always watch for free at home, at their second home, and on a tied device.
+  claim if @members.get(visit.member) is some(member)
+      and (visit.network == @home
+        or member.second_home == visit.network
+        or (old self).is_tied(visit.device, visit.date)) {
     result is :allow(_) and identical(@travel_dates, old @travel_dates)
   }
 
@@ -54,7 +56,10 @@ pub fn Household.watch(edit self, visit: Visit) -> Answer {
 // Lets a member in on the first basis that applies. The free ones come first.
 fn Household.admit(edit self, visit: Visit) -> Basis? {
   if not @is_member(visit.member) { return none }
-  if @check_in(visit) { return :home }
+  if @check_in(visit) {
+    return if visit.network == @home { :home } else { :second_home }
+  }
+
   if @is_tied(visit.device, visit.date) { return :tied_device }
   if not @spend_travel_day(visit.member, visit.date) { return none }
 
@@ -71,12 +76,14 @@ fn Household.reason(self, visit: Visit) -> Reason {
 
 // Returns the simplest of the steps that would get this visit admitted.
 fn Household.remedy(self, visit: Visit) -> Remedy {
-  if not @is_member(visit.member) {
+  member = @members.get(visit.member) else {
     if @obstacle_to_joining(visit.member, visit.date) is none { return :accept_invitation }
     return if @is_full() { :get_own_plan } else { :ask_for_invitation }
   }
 
+  if member.requested_home == visit.network { return :get_second_home_approved }
   if @travel_days_left(visit.member, visit.date.year) > 0 { return :get_travel_pass }
+  if member.role == :child and member.second_home is none { return :request_second_home }
 
   :check_in_at_home
 }

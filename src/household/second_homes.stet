@@ -1,0 +1,37 @@
+// A child may live in two homes. The family asks for the second, and the service approves it.
+part of household
+
+// A new request replaces the last one. An approved home stays in force while the request waits.
+pub fn Household.request_second_home(edit self, child: MemberId, network: Network) {
+  edit member = @members.get(child) else fail Rejection.not_a_member
+  if member.role != :child { fail Rejection.not_a_child }
+  if network == @home or member.second_home == network { fail Rejection.already_a_home }
+
+  member.requested_home = network
+}
+
+// This names the network, so that a request which changed during its review isn't approved unseen.
+pub fn Household.approve_second_home(edit self, child: MemberId, network: Network) {
+  claim succeeds == ((old @members).get(child) is some(member) and member.requested_home == network)
+  claim if succeeds {
+    @members.get(child) is some(member) and member.second_home == network
+  }
+
+  edit member = @members.get(child) else fail Rejection.not_a_member
+  if member.requested_home != network { fail Rejection.not_requested }
+
+  member.second_home = network
+  member.requested_home = none
+}
+
+// Declines a request, or ends an approved home. Devices that are tied there keep their tie days.
+pub fn Household.drop_second_home(edit self, child: MemberId, network: Network) {
+  edit member = @members.get(child) else fail Rejection.not_a_member
+  if member.second_home == network {
+    member.second_home = none
+  } else if member.requested_home == network {
+    member.requested_home = none
+  } else {
+    fail Rejection.not_requested
+  }
+}
