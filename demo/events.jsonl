@@ -15,3 +15,6 @@
 {"event":"watch","date":"2027-05-01","member":"kit","device":"dads-tv","network":"oak"}
 {"event":"approve_second_home","member":"kit","network":"oak"}
 {"event":"watch","date":"2027-05-01","member":"kit","device":"dads-tv","network":"oak"}
+{"event":"declare_move","date":"2027-06-01","network":"fir"}
+{"event":"watch","date":"2027-06-01","member":"ann","device":"phone","network":"fir"}
+{"event":"declare_move","date":"2027-06-15","network":"hotel"}

@@ -15,3 +15,6 @@
 {"result":"verify","reason":"away_from_home","remedy":"get_second_home_approved","grace_days_left":7}
 {"result":"done"}
 {"result":"allow","basis":"second_home","travel_days_left":30}
+{"result":"done"}
+{"result":"allow","basis":"home","travel_days_left":29}
+{"result":"rejected","reason":"moved_too_recently"}

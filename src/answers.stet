@@ -27,4 +27,5 @@ pub type Remedy =
   | get_second_home_approved
   | get_travel_pass
   | request_second_home
+  | declare_move
   | check_in_at_home

@@ -17,6 +17,7 @@ pub type Event =
   | request_second_home(SecondHome)
   | approve_second_home(SecondHome)
   | drop_second_home(SecondHome)
+  | declare_move(Move)
 
 pub Event is Json { tag = :member("event") }
 
@@ -26,6 +27,7 @@ pub data MemberOnDate { date: Date, member: MemberId }
 pub data Invite { date: Date, member: MemberId, role: Role }
 pub data IssuePass { member: MemberId, from: Date, through: Date }
 pub data SecondHome { member: MemberId, network: Network }
+pub data Move { date: Date, network: Network }
 
 pub type Outcome =
   | answered(Answer)
@@ -47,6 +49,7 @@ pub fn apply(edit plan: Household, event: Event) -> Outcome {
     :request_second_home(home) => plan.request_second_home(home.member, home.network)
     :approve_second_home(home) => plan.approve_second_home(home.member, home.network)
     :drop_second_home(home) => plan.drop_second_home(home.member, home.network)
+    :declare_move(move) => plan.declare_move(move.network, move.date)
   } catch rejection {
     return :rejected(rejection)
   }

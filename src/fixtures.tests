@@ -13,6 +13,7 @@ pub const usual_policy = Policy {
   invitation_days: 14,
   travel_days_per_year: 30,
   max_pass_days: 14,
+  days_between_moves: 90,
 }
 
 // Day 0 is 1 January 2027.

@@ -9,7 +9,7 @@ import ./policy { Policy }
 import ./rejections { Rejection }
 
 part household/members
-part household/second_homes
+part household/moves, household/second_homes
 part household/ties
 part household/travel
 part household/warnings
@@ -19,6 +19,8 @@ pub type Household {
   pub readonly policy: Policy,
   pub readonly owner: MemberId,
   pub readonly home: Network,
+  pub readonly moved_on: Date? = none,
+  home_seen_on: Date? = none,  // The latest check-in at the main home, or else the move there.
   pub readonly members: Map<MemberId, Member>,
   pub readonly invitations: Map<MemberId, Invitation> = Map(),
   pub readonly ties: Map<DeviceId, Tie> = Map(),

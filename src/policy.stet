@@ -21,6 +21,9 @@ pub data Policy {
 
   // How many dates one travel pass may cover.
   max_pass_days: AtLeastOne,
+
+  // How many days must pass from one declared move to the next.
+  days_between_moves: Size,
 }
 
 pub Policy is Json

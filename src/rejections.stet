@@ -11,3 +11,4 @@ pub type Rejection =
   | not_a_child
   | already_a_home
   | not_requested
+  | moved_too_recently

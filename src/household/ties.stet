@@ -20,7 +20,7 @@ fn Household.is_at_home(self, visit: Visit) -> Bool {
 // Returns true if the member is at one of their homes, and then ties the device to it.
 pub fn Household.check_in(edit self, visit: Visit) -> Bool {
   claim result == (old self).is_at_home(visit)
-  claim identical(self, Household { ..old self, ties: @ties })
+  claim identical(self, Household { ..old self, ties: @ties, home_seen_on: @home_seen_on })
   claim if result { @is_tied(visit.device, visit.date) } else { identical(self, old self) }
 
   // A check-in never shortens a tie, even if it arrives late.
@@ -29,6 +29,10 @@ pub fn Household.check_in(edit self, visit: Visit) -> Bool {
   }
 
   if not @is_at_home(visit) { return false }
+
+  if visit.network == @home {
+    @home_seen_on = max(@home_seen_on else visit.date, visit.date)
+  }
 
   is_late =
     @ties.get(visit.device) is some(tie) and time.days_between(tie.checked_in_on, visit.date) < 0

@@ -84,6 +84,9 @@ fn Household.remedy(self, visit: Visit) -> Remedy {
   if member.requested_home == visit.network { return :get_second_home_approved }
   if @travel_days_left(visit.member, visit.date.year) > 0 { return :get_travel_pass }
   if member.role == :child and member.second_home is none { return :request_second_home }
+  if member.role == :adult and @seems_to_have_moved(visit.date) and @may_move(visit.date) {
+    return :declare_move
+  }
 
   :check_in_at_home
 }

@@ -1,0 +1,31 @@
+// The whole household moves to a new main home.
+part of household
+
+// Devices that are tied to the old home keep their tie days, so nobody is cut off while packing.
+pub fn Household.declare_move(edit self, network: Network, date: Date) {
+  claim if succeeds {
+    identical(self, Household { ..old self, home: network, moved_on: date, home_seen_on: date })
+  }
+
+  spec is_too_soon =
+    old @moved_on is some(last) and time.days_between(last, date) < (old @policy).days_between_moves
+
+  claim fails == (network == old @home or is_too_soon)
+
+  if network == @home { fail Rejection.already_a_home }
+  if not @may_move(date) { fail Rejection.moved_too_recently }
+
+  @home = network
+  @moved_on = date
+  @home_seen_on = date
+}
+
+fn Household.may_move(self, date: Date) -> Bool {
+  last = @moved_on else return true
+  time.days_between(last, date) >= @policy.days_between_moves
+}
+
+// True if the main home has gone unused for longer than a tie lasts.
+fn Household.seems_to_have_moved(self, date: Date) -> Bool {
+  @home_seen_on is some(seen) and time.days_between(seen, date) > @policy.tie_days
+}
