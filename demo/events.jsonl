@@ -1,6 +1,8 @@
 {"event":"watch","date":"2027-01-01","member":"ann","device":"phone","network":"elm"}
 {"event":"watch","date":"2027-01-20","member":"ann","device":"phone","network":"train"}
 {"event":"watch","date":"2027-02-01","member":"ann","device":"phone","network":"hotel"}
+{"event":"record_verification","date":"2027-02-01","member":"ann","device":"phone"}
+{"event":"watch","date":"2027-02-01","member":"ann","device":"phone","network":"hotel"}
 {"event":"watch","date":"2027-02-09","member":"ann","device":"phone","network":"hotel"}
 {"event":"invite","date":"2027-03-01","member":"kit","role":"child"}
 {"event":"watch","date":"2027-03-02","member":"kit","device":"tablet","network":"elm"}

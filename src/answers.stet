@@ -14,7 +14,7 @@ pub data Warned { reason: Reason, remedy: Remedy, grace_days_left: Int }
 pub data Refused { reason: Reason, remedy: Remedy, warned_on: Date }
 
 // Why watching is allowed.
-pub type Basis = home | second_home | tied_device | travel_day
+pub type Basis = home | second_home | tied_device | travel_day | verified
 
 // Why it isn't.
 pub type Reason = not_a_member | away_from_home | no_travel_days

@@ -2,7 +2,7 @@
 import json { Json }
 import time { Date }
 import ./answers { Answer }
-import ./household { Household, Pass, Role, Visit }
+import ./household { Household, Pass, Role, Verification, Visit }
 import ./names { DeviceId, MemberId, Network }
 import ./rejections { Rejection }
 
@@ -18,6 +18,7 @@ pub type Event =
   | approve_second_home(SecondHome)
   | drop_second_home(SecondHome)
   | declare_move(Move)
+  | record_verification(Verification)
 
 pub Event is Json { tag = :member("event") }
 
@@ -50,6 +51,7 @@ pub fn apply(edit plan: Household, event: Event) -> Outcome {
     :approve_second_home(home) => plan.approve_second_home(home.member, home.network)
     :drop_second_home(home) => plan.drop_second_home(home.member, home.network)
     :declare_move(move) => plan.declare_move(move.network, move.date)
+    :record_verification(verification) => plan.record_verification(verification)
   } catch rejection {
     return :rejected(rejection)
   }

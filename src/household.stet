@@ -9,9 +9,11 @@ import ./policy { Policy }
 import ./rejections { Rejection }
 
 part household/members
-part household/moves, household/second_homes
+part household/moves
+part household/second_homes
 part household/ties
 part household/travel
+part household/verification
 part household/warnings
 part household/watching
 
@@ -22,13 +24,18 @@ pub type Household {
   pub readonly moved_on: Date? = none,
   home_seen_on: Date? = none,  // The latest check-in at the main home, or else the move there.
   pub readonly members: Map<MemberId, Member>,
+  pub readonly former_members: Set<MemberId> = Set(),
   pub readonly invitations: Map<MemberId, Invitation> = Map(),
   pub readonly ties: Map<DeviceId, Tie> = Map(),
   pub readonly passes: Map<MemberId, List<Pass>> = Map(),
   pub readonly travel_dates: Map<(MemberId, Year), Set<Date>> = Map(),
   warnings: Map<Addressee, Date> = Map(),
+  verifications: Set<Verification> = Set(),
 }
   claim @members.has(@owner) and @members.size <= @policy.max_members
+  claim every passed in @verifications {
+    @members.has(passed.member) or @former_members.has(passed.member)
+  }
 
   // Only a child has a second home.
   claim every _, member in @members {
@@ -47,7 +54,8 @@ pub type Household {
   // The only way in is to accept an invitation.
   claim every pub method except [accept_invitation] {
     every person: MemberId {
-      if @is_member(person) { (old self).is_member(person) }
+      (if @is_member(person) { (old self).is_member(person) })
+        and (if @has_ever_joined(person) { (old self).has_ever_joined(person) })
     }
   }
 

@@ -12,3 +12,5 @@ pub type Rejection =
   | already_a_home
   | not_requested
   | moved_too_recently
+  | nothing_to_verify
+  | grace_has_ended

@@ -9,6 +9,10 @@ pub data Invitation { role: Role, sent_on: Date }
 
 pub fn Household.is_member(self, person: MemberId) -> Bool { @members.has(person) }
 
+pub fn Household.has_ever_joined(self, person: MemberId) -> Bool {
+  @is_member(person) or @former_members.has(person)
+}
+
 fn Household.is_full(self) -> Bool { @members.size >= @policy.max_members }
 
 // A new invitation replaces the person's last one. It doesn't hold a place for them.
@@ -54,6 +58,8 @@ pub fn Household.remove_member(edit self, person: MemberId) {
 
   @invitations.swap_remove(person)
   if @members.swap_remove(person) is not none {
+    @former_members.add(person)
+
     // A warning from before they joined says nothing about this removal.
     @warnings.swap_remove(Addressee { person, device: none })
   }

@@ -18,14 +18,6 @@ pub fn Household.warned_on(self, person: MemberId, device: DeviceId) -> Date? {
   if @is_member(person) and @is_tied(device, date) { none } else { date }
 }
 
-// Warns the viewer, unless a warning stands already, and returns the date of the one that stands.
-fn Household.warn(edit self, visit: Visit) -> Date {
-  if @warned_on(visit.member, visit.device) is some(date) { return date }
-
-  @warnings[@addressee(visit.member, visit.device)] = visit.date
-  visit.date
-}
-
 // A member who answers a warning with a pass is owed a new warning when that runs out.
 fn Household.lift_warning(edit self, visit: Visit) {
   addressee = @addressee(visit.member, visit.device)

@@ -9,6 +9,9 @@ pub fn Household.watch(edit self, visit: Visit) -> Answer {
       and time.days_between(refused.warned_on, visit.date) > @policy.grace_days
   }
 
+  // Nobody who has never joined is allowed.
+  claim if result is :allow(_) { @has_ever_joined(visit.member) }
+
   // A member can always watch for free at home, at their second home, and on a tied device.
   claim if @members.get(visit.member) is some(member)
       and (visit.network == @home
@@ -39,18 +42,26 @@ pub fn Household.watch(edit self, visit: Visit) -> Answer {
       and any pass in passes { pass.from <= visit.date <= pass.through }
   }
 
-  if @admit(visit) is some(basis) {
-    travel_days_left = @travel_days_left(visit.member, visit.date.year)
-    return :allow(Allowed { basis, travel_days_left })
-  }
+  if @admit(visit) is some(basis) { return @allow(visit, basis) }
 
-  warned_on = @warn(visit)
   reason = @reason(visit)
   remedy = @remedy(visit)
+  warned_on = @warned_on(visit.member, visit.device) else {
+    @warnings[@addressee(visit.member, visit.device)] = visit.date
+    return :verify(Warned { reason, remedy, grace_days_left: @policy.grace_days })
+  }
+
   grace_days_left = @grace_days_left(warned_on, visit.date)
     else return :refuse(Refused { reason, remedy, warned_on })
 
+  verification = Verification { date: visit.date, member: visit.member, device: visit.device }
+  if @verifications.has(verification) { return @allow(visit, :verified) }
+
   :verify(Warned { reason, remedy, grace_days_left })
+}
+
+fn Household.allow(self, visit: Visit, basis: Basis) -> Answer {
+  :allow(Allowed { basis, travel_days_left: @travel_days_left(visit.member, visit.date.year) })
 }
 
 // Lets a member in on the first basis that applies. The free ones come first.

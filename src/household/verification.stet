@@ -1,0 +1,17 @@
+// After a `verify` answer, the service checks who is watching, such as with a one-time code.
+part of household
+
+pub data Verification { date: Date, member: MemberId, device: DeviceId }
+
+// Records that the viewer passed the service's check, which lets them watch on that device for
+// that date. It doesn't extend the grace period. A removed member may use their grace period in
+// this way too, but a stranger may not.
+pub fn Household.record_verification(edit self, verification: Verification) {
+  if not @has_ever_joined(verification.member) { fail Rejection.not_a_member }
+
+  warned_on =
+    @warned_on(verification.member, verification.device) else fail Rejection.nothing_to_verify
+  if @grace_days_left(warned_on, verification.date) is none { fail Rejection.grace_has_ended }
+
+  @verifications.add(verification)
+}
