@@ -29,7 +29,7 @@ pub type Household {
   pub readonly ties: Map<DeviceId, Tie> = Map(),
   pub readonly passes: Map<MemberId, List<Pass>> = Map(),
   pub readonly travel_dates: Map<(MemberId, Year), Set<Date>> = Map(),
-  warnings: Map<Addressee, Date> = Map(),
+  pub readonly warnings: Map<Addressee, Date> = Map(),
   verifications: Set<Verification> = Set(),
 }
   claim @members.has(@owner) and @members.size <= @policy.max_members
@@ -46,6 +46,13 @@ pub type Household {
   claim every _, dates in @travel_dates { dates.size <= @policy.travel_days_per_year }
   claim every pub method except [watch] { identical(@travel_dates, old @travel_dates) }
 
+  // Only watching gives a warning.
+  claim every pub method except [watch] {
+    every addressee, date in @warnings { (old @warnings).get(addressee) == date }
+  }
+
+  claim every pub method { @policy == old @policy }
+
   // A rejected change does nothing.
   claim every pub method {
     if fails { identical(self, old self) }
@@ -61,6 +68,9 @@ pub type Household {
 
 pub fn Household.new(policy: Policy, owner: MemberId, home: Network) -> Household {
   claim every person: MemberId { result.is_member(person) == (person == owner) }
+  claim result.former_members.is_empty()
+    and result.travel_dates.is_empty()
+    and result.warnings.is_empty()
 
   var members = Map<MemberId, Member>()
   members[owner] = Member { role: :adult }

@@ -3,7 +3,7 @@ part of household
 
 // Whom a warning is for. A member is warned about each device. Anyone else is warned once, with no
 // device, so that changing devices doesn't win them a new grace period.
-data Addressee { person: MemberId, device: DeviceId? }
+pub data Addressee { person: MemberId, device: DeviceId? }
 
 fn Household.addressee(self, person: MemberId, device: DeviceId) -> Addressee {
   Addressee { person, device: if @is_member(person) { device } else { none } }

@@ -9,6 +9,15 @@ pub fn Household.watch(edit self, visit: Visit) -> Answer {
       and time.days_between(refused.warned_on, visit.date) > @policy.grace_days
   }
 
+  // A warning is recorded only as it's given, to this viewer, with the whole grace period ahead.
+  claim every addressee, date in @warnings {
+    (old @warnings).get(addressee) == date
+      or (result is :verify(warned)
+        and warned.grace_days_left == @policy.grace_days
+        and addressee.person == visit.member
+        and date == visit.date)
+  }
+
   // Nobody who has never joined is allowed.
   claim if result is :allow(_) { @has_ever_joined(visit.member) }
 
