@@ -9,9 +9,9 @@ pub Answer is Json { tag = :member("result") }
 pub data Allowed { basis: Basis, travel_days_left: Int }
 
 // This is the warning, so the service has to show it. On the last day of grace, 0 days are left.
-pub data Warned { reason: Reason, remedy: Remedy, grace_days_left: Int }
+pub data Warned { reason: Reason, remedy: Remedy, then: Remedy? = none, grace_days_left: Int }
 
-pub data Refused { reason: Reason, remedy: Remedy, warned_on: Date }
+pub data Refused { reason: Reason, remedy: Remedy, then: Remedy? = none, warned_on: Date }
 
 // Why watching is allowed.
 pub type Basis = home | second_home | tied_device | travel_day | verified
@@ -19,7 +19,8 @@ pub type Basis = home | second_home | tied_device | travel_day | verified
 // Why it isn't.
 pub type Reason = not_a_member | away_from_home | no_travel_days
 
-// The simplest way to restore access.
+// The simplest way to restore access. An answer's `then` is a second step, for someone who has to
+// join first and is also away from home.
 pub type Remedy =
   | accept_invitation
   | ask_for_invitation

@@ -55,3 +55,11 @@ test "neither the owner nor a stranger can be removed" {
   expect plan.remove_member("ann") fails :owner_cannot_leave
   expect plan.remove_member("zed") fails :not_a_member
 }
+
+test "someone who would join away from home is told the second step too" {
+  var plan = family()
+  expect plan.watch(visit(0, "ben", "tv", "elm")) is :verify(Warned { then: none, .. })
+  expect plan.watch(visit(0, "ben", "tv", "oak")) is :verify(warned)
+    and warned.remedy == :ask_for_invitation
+    and warned.then == :get_travel_pass
+}

@@ -30,10 +30,13 @@ pub fn Household.travel_days_left(self, member: MemberId, year: Year) -> Int {
   @policy.travel_days_per_year - (@travel_dates.get((member, year))?.size else 0)
 }
 
+fn Household.may_travel(self, member: MemberId, date: Date) -> Bool {
+  @has_spent(member, date) or (@travel_days_left(member, date.year) > 0 and @has_pass(member, date))
+}
+
 // Returns true if the date is paid for, whether by this call or by an earlier one.
 fn Household.spend_travel_day(edit self, member: MemberId, date: Date) -> Bool {
-  if @has_spent(member, date) { return true }
-  if @travel_days_left(member, date.year) == 0 or not @has_pass(member, date) { return false }
+  if not @may_travel(member, date) { return false }
 
   @travel_dates.get_or_insert((member, date.year), Set()).add(date)
   true

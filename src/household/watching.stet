@@ -55,18 +55,24 @@ pub fn Household.watch(edit self, visit: Visit) -> Answer {
 
   reason = @reason(visit)
   remedy = @remedy(visit)
+  then = if remedy is :accept_invitation | :ask_for_invitation {
+    @remedy_after_joining(visit)
+  } else {
+    none
+  }
+
   warned_on = @warned_on(visit.member, visit.device) else {
     @warnings[@addressee(visit.member, visit.device)] = visit.date
-    return :verify(Warned { reason, remedy, grace_days_left: @policy.grace_days })
+    return :verify(Warned { reason, remedy, then, grace_days_left: @policy.grace_days })
   }
 
   grace_days_left = @grace_days_left(warned_on, visit.date)
-    else return :refuse(Refused { reason, remedy, warned_on })
+    else return :refuse(Refused { reason, remedy, then, warned_on })
 
   verification = Verification { date: visit.date, member: visit.member, device: visit.device }
   if @verifications.has(verification) { return @allow(visit, :verified) }
 
-  :verify(Warned { reason, remedy, grace_days_left })
+  :verify(Warned { reason, remedy, then, grace_days_left })
 }
 
 fn Household.allow(self, visit: Visit, basis: Basis) -> Answer {
@@ -109,4 +115,16 @@ fn Household.remedy(self, visit: Visit) -> Remedy {
   }
 
   :check_in_at_home
+}
+
+// Returns none if joining would be enough.
+fn Household.remedy_after_joining(self, visit: Visit) -> Remedy? {
+  if visit.network == @home or @is_tied(visit.device, visit.date) { return none }
+  if @may_travel(visit.member, visit.date) { return none }
+
+  if @travel_days_left(visit.member, visit.date.year) > 0 {
+    :get_travel_pass
+  } else {
+    :check_in_at_home
+  }
 }
