@@ -1,4 +1,5 @@
 // Generated histories of a small family, checked against a model of the rules.
+import json
 import time { Date }
 import ./answers { Allowed, Answer, Basis, Remedy }
 import ./events { Event, Invite, IssuePass, MemberOnDate, Move, OneMember, SecondHome }
@@ -254,4 +255,15 @@ test "every remedy restores access, and a member can verify when asked" (
       expect verified.watch(visit) is :allow(_)
     }
   }
+}
+
+test "a saved household reads back the same" (limits: Limits, steps: [Step; 40]) {
+  var plan = family(limits.policy())
+  _ = events.replay(edit plan, history_of(steps))
+  expect json.decode_saved<Household>(json.encode(plan)) == plan
+}
+
+test "a saved household that breaks its limits isn't read" {
+  damaged = json.encode(family()).replace(`"max_members":4`, `"max_members":1`)
+  expect json.decode_saved<Household>(damaged) fails json.Error { .. }
 }

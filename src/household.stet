@@ -2,6 +2,7 @@
 //
 // It has no clock. Each call is judged by the date that it's given, and dates needn't come in
 // order, so a late or misdated event can't cut anyone's grace period short.
+import json { Json }
 import time { Date, Year }
 import ./answers { Allowed, Answer, Basis, Reason, Refused, Remedy, Warned }
 import ./names { DeviceId, MemberId, Network }
@@ -65,6 +66,9 @@ pub type Household {
         and (if @has_ever_joined(person) { (old self).has_ever_joined(person) })
     }
   }
+
+// A service can save a household between calls. Reading one back checks the limits above.
+pub Household is Json { is_saved = true }
 
 pub fn Household.new(policy: Policy, owner: MemberId, home: Network) -> Household {
   claim every person: MemberId { result.is_member(person) == (person == owner) }
