@@ -17,7 +17,10 @@ pub fn Household.issue_pass(edit self, member: MemberId, pass: Pass) {
 }
 
 fn Household.has_pass(self, member: MemberId, date: Date) -> Bool {
-  @passes.get(member) is some(passes) and passes.any(pass => pass.from <= date <= pass.through)
+  passes = @passes.get(member) else return false
+
+  // The newest pass is the likeliest one.
+  passes.find_last_where(pass => pass.from <= date <= pass.through) is not none
 }
 
 pub fn Household.has_spent(self, member: MemberId, date: Date) -> Bool {

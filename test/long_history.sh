@@ -1,0 +1,22 @@
+#!/bin/sh
+# Fifty years of travel on twenty devices, with a new pass each day and an allowance of 30 days.
+set -eu
+
+awk 'BEGIN {
+  for (year = 2000; year < 2050; year++)
+    for (month = 1; month <= 12; month++)
+      for (day = 1; day <= 28; day++) {
+        date = sprintf("\"%d-%02d-%02d\"", year, month, day)
+        print "{\"event\":\"issue_pass\",\"member\":\"ann\",\"from\":" date ",\"through\":" date "}"
+        for (device = 0; device < 20; device++)
+          print "{\"event\":\"watch\",\"date\":" date ",\"member\":\"ann\"," \
+            "\"device\":\"d" device "\",\"network\":\"inn\"}"
+      }
+}' > events
+
+"$PROGRAM" "$(dirname "$0")/../demo/household.json" events > out
+
+# Each year has 30 travel days, then the date of the warning and 7 of grace, and then refusals.
+[ "$(grep -c '"allow"' out)" -eq $((50 * 20 * 30)) ]
+[ "$(grep -c '"verify"' out)" -eq $((50 * 20 * 8)) ]
+[ "$(grep -c '"refuse"' out)" -eq $((50 * 20 * (12 * 28 - 38))) ]
