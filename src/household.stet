@@ -34,6 +34,8 @@ pub type Household {
   verifications: Set<Verification> = Set(),
 }
   claim @members.has(@owner) and @members.size <= @policy.max_members
+
+  // Only someone who has joined can have passed a verification.
   claim every passed in @verifications {
     @members.has(passed.member) or @former_members.has(passed.member)
   }
@@ -52,6 +54,7 @@ pub type Household {
     every addressee, date in @warnings { (old @warnings).get(addressee) == date }
   }
 
+  // The policy is fixed, so a grace period that was promised can't shrink.
   claim every pub method { @policy == old @policy }
 
   // A rejected change does nothing.

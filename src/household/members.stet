@@ -43,6 +43,8 @@ pub fn Household.accept_invitation(edit self, person: MemberId, date: Date) {
     @is_member(other) == ((old self).is_member(other) or (succeeds and other == person))
   }
 
+  claim identical(@former_members, old @former_members)
+
   if @obstacle_to_joining(person, date) is some(rejection) { fail rejection }
 
   invitation = @invitations.swap_remove(person) else panic("no invitation is an obstacle")

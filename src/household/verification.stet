@@ -7,6 +7,12 @@ pub data Verification { date: Date, member: MemberId, device: DeviceId }
 // that date. It doesn't extend the grace period. A removed member may use their grace period in
 // this way too, but a stranger may not.
 pub fn Household.record_verification(edit self, verification: Verification) {
+  // Verifying is open for the whole grace period to anyone who has ever joined.
+  spec is_in_grace = (old self).warned_on(verification.member, verification.device) is some(date)
+    and time.days_between(date, verification.date) <= (old @policy).grace_days
+
+  claim succeeds == (is_in_grace and (old self).has_ever_joined(verification.member))
+
   if not @has_ever_joined(verification.member) { fail Rejection.not_a_member }
 
   warned_on =

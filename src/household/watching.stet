@@ -22,8 +22,8 @@ pub fn Household.watch(edit self, visit: Visit) -> Answer {
   claim if result is :allow(_) { @has_ever_joined(visit.member) }
 
   // A member can always watch for free at home, at their second home, and on a tied device.
-  claim if @members.get(visit.member) is some(member)
-      and (visit.network == @home
+  claim if (old @members).get(visit.member) is some(member)
+      and (visit.network == old @home
         or member.second_home == visit.network
         or (old self).is_tied(visit.device, visit.date)) {
     result is :allow(_) and identical(@travel_dates, old @travel_dates)
@@ -47,7 +47,7 @@ pub fn Household.watch(edit self, visit: Visit) -> Answer {
 
   // A day is spent only under a pass for that date.
   claim if is_charged {
-    @passes.get(visit.member) is some(passes)
+    (old @passes).get(visit.member) is some(passes)
       and any pass in passes { pass.from <= visit.date <= pass.through }
   }
 
