@@ -22,3 +22,28 @@ SPEC.md leaves these open. Each has the answer that the program gives today.
 4. I never spend a travel day without a pass for that date, or more days than a year's allowance.
 5. Nobody who has never joined our household is allowed to watch.
 6. If I do what an answer tells me to, I can watch again.
+
+## Other rules
+- A tie is the device's, so any member may use a device that another member checked in.
+- A member is warned about each device. Anyone else is warned once, for all of their devices.
+- A member's warning is cleared when the device checks in at a home, or plays for them on a travel
+  day. Otherwise it never expires. A check-in away from home warns nobody and spends nothing.
+- A device with a new id gets a new grace period, so the service's ids have to be stable.
+- A removed member is warned anew, and may verify and watch during that grace period. Someone who
+  never joined can't verify.
+- The allowance is for each member and calendar year. It doesn't carry over, and leaving and
+  rejoining doesn't refill it. A pass can't be canceled, but costs nothing unless it's used.
+- An invitation doesn't hold a place. Removing someone who's only invited withdraws the invitation.
+- Each child has at most one second home, which ends with their membership.
+- After a move, or the end of a second home, devices that are tied there keep their tie days.
+- A member's remedy is the first of these that applies: get the waiting request for this network
+  approved; get a travel pass, if days are left; request a second home, for a child who has none;
+  declare a move, for an adult, if one is allowed and the main home has gone unused for more than
+  `tie_days`; check the device in at home.
+- Anyone else's is to accept their invitation, to ask for one, or if the household is full, to get
+  their own plan. Where joining wouldn't be enough, the answer's `then` names the second step.
+- Events take effect in the order that they arrive. A late one is judged by its own date, but
+  against the present members and homes. Dates are trusted, even far in the future.
+- A household keeps the policy that it was created with.
+- Ids and network labels can't be empty, and match only if they're spelled exactly alike. A home
+  is one network label.
