@@ -1,0 +1,277 @@
+// A slow, plain version of the rules in README.md and NOTES.md. It works out each event's whole
+// outcome by searching lists, and is told nothing of what the household did. It shares only types
+// with the library, so that one slip can't change both.
+import time { Date }
+import ./answers { Allowed, Answer, Basis, Reason, Refused, Remedy, Warned }
+import ./events { Event, Invite, IssuePass, MemberOnDate, Move, Outcome, SecondHome }
+import ./household { Verification, Visit }
+import ./names { DeviceId, MemberId, Network }
+import ./policy { Policy }
+import ./rejections { Rejection }
+
+// It starts as fixtures.family does.
+pub data Model {
+  policy: Policy,
+  home: Network = "elm",
+  members: List<MemberId> = ["ann", "kit"],
+  children: List<MemberId> = ["kit"],
+  ever_joined: List<MemberId> = ["ann", "kit"],
+  invitations: List<Invite> = [],
+  requests: List<SecondHome> = [],
+  second_homes: List<SecondHome> = [],
+  moves: List<Date> = [],
+  main_home_dates: List<Date> = [],  // The last move, and each check-in there since.
+  home_visits: List<Visit> = [],
+  passes: List<IssuePass> = [],
+  travel_days: List<(MemberId, Date)> = [],
+  member_warnings: List<Visit> = [],
+  outsider_warnings: List<Visit> = [],
+  verifications: List<Verification> = [],
+}
+
+pub fn Model.apply(edit self, event: Event) -> Outcome {
+  match event {
+    :watch(visit) => return :answered(@watch(visit))
+    :check_in(visit) => return :checked_in(@check_in(visit))
+    :list_devices(on) => return :devices(@tied_devices(on.date))
+    :invite(invite) => @invite(invite)
+    :accept_invitation(reply) => @accept(reply)
+    :remove_member(leaver) => @remove(leaver.member)
+    :issue_pass(pass) => @issue(pass)
+    :request_second_home(home) => @request(home)
+    :approve_second_home(home) => @approve(home)
+    :drop_second_home(home) => @drop(home)
+    :declare_move(move) => @move(move)
+    :record_verification(passed) => @verify(passed)
+  } catch rejection {
+    return :rejected(rejection)
+  }
+
+  :done
+}
+
+fn is_within(days: Int, since: Date, date: Date) -> Bool {
+  date.day_number() <= since.day_number() + days
+}
+
+fn Model.is_full(self) -> Bool { @members.size == @policy.max_members }
+
+fn Model.invite(edit self, invite: Invite) {
+  if @members.has(invite.member) { fail Rejection.already_a_member }
+  if @is_full() { fail Rejection.household_full }
+
+  @invitations.retain(sent => sent.member != invite.member)
+  @invitations.push(invite)
+}
+
+fn Model.is_invited(self, person: MemberId, date: Date) -> Bool {
+  @invitations.any(
+    sent => sent.member == person and is_within(@policy.invitation_days, sent.date, date)
+  )
+}
+
+fn Model.accept(edit self, reply: MemberOnDate) {
+  if @members.has(reply.member) { fail Rejection.already_a_member }
+  if @is_full() { fail Rejection.household_full }
+  invite =
+    @invitations.first_where(sent => sent.member == reply.member) else fail Rejection.no_invitation
+  if not @is_invited(reply.member, reply.date) { fail Rejection.invitation_expired }
+
+  if invite.role == :child { @children.push(reply.member) }
+  @members.push(reply.member)
+  @ever_joined.push(reply.member)
+  @invitations.retain(sent => sent.member != reply.member)
+  @outsider_warnings.retain(warning => warning.member != reply.member)
+}
+
+fn Model.remove(edit self, person: MemberId) {
+  if person == "ann" { fail Rejection.owner_cannot_leave }
+  if not @members.has(person) and not @invitations.any(sent => sent.member == person) {
+    fail Rejection.not_a_member
+  }
+
+  @members.retain(member => member != person)
+  @children.retain(child => child != person)
+  @invitations.retain(sent => sent.member != person)
+  @requests.retain(home => home.member != person)
+  @second_homes.retain(home => home.member != person)
+}
+
+fn Model.issue(edit self, pass: IssuePass) {
+  if not @members.has(pass.member) { fail Rejection.not_a_member }
+  if pass.through < pass.from { fail Rejection.pass_ends_before_it_starts }
+  if pass.from.through(pass.through).size > @policy.max_pass_days { fail Rejection.pass_too_long }
+
+  @passes.push(pass)
+}
+
+fn Model.request(edit self, home: SecondHome) {
+  if not @members.has(home.member) { fail Rejection.not_a_member }
+  if not @children.has(home.member) { fail Rejection.not_a_child }
+  if home.network == @home or @second_homes.has(home) { fail Rejection.already_a_home }
+
+  @requests.retain(other => other.member != home.member)
+  @requests.push(home)
+}
+
+fn Model.approve(edit self, home: SecondHome) {
+  if not @members.has(home.member) { fail Rejection.not_a_member }
+  if not @requests.has(home) { fail Rejection.not_requested }
+
+  @requests.retain(other => other != home)
+  @second_homes.retain(other => other.member != home.member)
+  @second_homes.push(home)
+}
+
+fn Model.drop(edit self, home: SecondHome) {
+  if not @members.has(home.member) { fail Rejection.not_a_member }
+  if not @requests.has(home) and not @second_homes.has(home) { fail Rejection.not_requested }
+
+  @requests.retain(other => other != home)
+  @second_homes.retain(other => other != home)
+}
+
+fn Model.has_moved_lately(self, date: Date) -> Bool {
+  @moves.any(moved => is_within(@policy.days_between_moves - 1, moved, date))
+}
+
+fn Model.move(edit self, move: Move) {
+  if move.network == @home { fail Rejection.already_a_home }
+  if @has_moved_lately(move.date) { fail Rejection.moved_too_recently }
+
+  @home = move.network
+  @moves.push(move.date)
+  @main_home_dates = [move.date]
+}
+
+fn Model.warned_on(self, person: MemberId, device: DeviceId) -> Date? {
+  if @members.has(person) {
+    @member_warnings.first_where(given => given.member == person and given.device == device)?.date
+  } else {
+    @outsider_warnings.first_where(given => given.member == person)?.date
+  }
+}
+
+fn Model.verify(edit self, passed: Verification) {
+  if not @ever_joined.has(passed.member) { fail Rejection.not_a_member }
+  warned_on = @warned_on(passed.member, passed.device) else fail Rejection.nothing_to_verify
+  if not is_within(@policy.grace_days, warned_on, passed.date) { fail Rejection.grace_has_ended }
+
+  @verifications.push(passed)
+}
+
+fn Model.check_in(edit self, visit: Visit) -> Bool {
+  here = SecondHome { member: visit.member, network: visit.network }
+  if not @members.has(visit.member) { return false }
+  if visit.network != @home and not @second_homes.has(here) { return false }
+
+  if visit.network == @home { @main_home_dates.push(visit.date) }
+  @home_visits.push(visit)
+  @member_warnings.retain(
+    given => given.device != visit.device or not is_within(@policy.tie_days, visit.date, given.date)
+  )
+  true
+}
+
+fn Model.tied_devices(self, date: Date) -> List<DeviceId> {
+  var devices = List<DeviceId>()
+  for visit in @home_visits { devices.push_unique(visit.device) }
+  devices.filter(
+    device => @home_visits.any(
+      visit => visit.device == device and is_within(@policy.tie_days, visit.date, date)
+    )
+  )
+}
+
+fn Model.has_pass(self, visit: Visit) -> Bool {
+  @passes.any(held => held.member == visit.member and held.from <= visit.date <= held.through)
+}
+
+fn Model.days_left(self, visit: Visit) -> Int {
+  @policy.travel_days_per_year - @travel_days.count(
+    ((member, date)) => member == visit.member and date.year == visit.date.year
+  )
+}
+
+// The first three lines of README.md's table, for someone who is a member or is about to be.
+fn Model.basis(self, visit: Visit) -> Basis? {
+  if visit.network == @home { return :home }
+  if @second_homes.has(SecondHome { member: visit.member, network: visit.network }) {
+    return :second_home
+  }
+
+  if @tied_devices(visit.date).has(visit.device) { return :tied_device }
+  if @travel_days.has((visit.member, visit.date)) { return :travel_day }
+  if @has_pass(visit) and @days_left(visit) > 0 { :travel_day } else { none }
+}
+
+// NOTES.md's lists of remedies, each with whether it applies.
+fn Model.remedy(self, visit: Visit) -> Remedy {
+  Visit { date, member, network, .. } = visit
+  is_child = @children.has(member)
+  is_home_unused = not @main_home_dates.is_empty()
+    and not @main_home_dates.any(used => is_within(@policy.tie_days, used, date))
+
+  choices: List<(Remedy, Bool)> = if @members.has(member) {
+    [
+      (:get_second_home_approved, @requests.has(SecondHome { member, network })),
+      (:get_travel_pass, @days_left(visit) > 0),
+      (:request_second_home, is_child and @second_homes.all(home => home.member != member)),
+      (:declare_move, not is_child and is_home_unused and not @has_moved_lately(date)),
+      (:check_in_at_home, true),
+    ]
+  } else {
+    [
+      (:get_own_plan, @is_full()),
+      (:accept_invitation, @is_invited(member, date)),
+      (:ask_for_invitation, true),
+    ]
+  }
+
+  choices.first_where(choice => choice.1)?.0 else panic("each list's last remedy always applies")
+}
+
+fn Model.second_step(self, visit: Visit) -> Remedy? {
+  if @members.has(visit.member) or @is_full() or @basis(visit) is not none { return none }
+
+  if @days_left(visit) > 0 { :get_travel_pass } else { :check_in_at_home }
+}
+
+fn Model.reason(self, visit: Visit) -> Reason {
+  if not @members.has(visit.member) { return :not_a_member }
+
+  if @has_pass(visit) and @days_left(visit) == 0 { :no_travel_days } else { :away_from_home }
+}
+
+fn Model.watch(edit self, visit: Visit) -> Answer {
+  Visit { date, member, device, .. } = visit
+  _ = @check_in(visit)
+  if @members.has(member) and @basis(visit) is some(basis) {
+    if basis == :travel_day {
+      @travel_days.push_unique((member, date))
+      @member_warnings.retain(
+        given => given.member != member or given.device != device or given.date > date
+      )
+    }
+
+    return :allow(Allowed { basis, travel_days_left: @days_left(visit) })
+  }
+
+  reason = @reason(visit)
+  remedy = @remedy(visit)
+  then = @second_step(visit)
+  warned_on = @warned_on(member, device) else {
+    edit warnings = if @members.has(member) { @member_warnings } else { @outsider_warnings }
+    warnings.push(visit)
+    return :verify(Warned { reason, remedy, then, grace_days_left: @policy.grace_days })
+  }
+
+  elapsed = date.day_number() - warned_on.day_number()
+  if elapsed > @policy.grace_days {
+    :refuse(Refused { reason, remedy, then, warned_on })
+  } else if @verifications.has(Verification { date, member, device }) {
+    :allow(Allowed { basis: :verified, travel_days_left: @days_left(visit) })
+  } else {
+    :verify(Warned { reason, remedy, then, grace_days_left: @policy.grace_days - elapsed })
+  }
+}
