@@ -1,18 +1,23 @@
 // Generated histories of a small family, checked against a model of the rules.
 import json
-import ./answers { Remedy }
-import ./events { Event, Invite, IssuePass, MemberOnDate, Move, OnDate, OneMember, SecondHome }
+import random
+import ./answers { Basis, Reason, Remedy }
+import ./events {
+  Event, Invite, IssuePass, MemberOnDate, Move, OnDate, OneMember, Outcome, SecondHome,
+}
 import ./fixtures { day, family }
 import ./household { Household, Pass, Role, Verification, Visit }
 import ./model { Model }
 import ./names { DeviceId, MemberId, Network }
 import ./policy { Policy }
+import ./rejections { Rejection }
 
 // With so few names and such short periods, steps often meet each other and the limits.
 type Who = ann | kit | ben
 type Screen = phone | tv
 type Place = elm | oak | inn
 type Days = Int where 0 <= it <= 3
+type PassDays = Int where 0 <= it <= 4  // A pass for 0 days ends before it starts.
 
 data Limits { tie: Days, grace: Days, travel: Days, moves: Days, has_spare_place: Bool }
 
@@ -25,16 +30,25 @@ type Action =
   | invite(Role)
   | accept
   | remove
-  | issue_pass(Days)
+  | issue_pass(PassDays)
   | request
   | approve
   | drop
   | move
 
-// The calendar goes forward by `wait`, and a late event is dated two days before that.
+// How far a step's date is from the calendar's.
+table Timing | offset: Int {
+  on_time    | 0
+  day_late   | -1
+  late       | -2
+  very_late  | -9
+  ahead      | 5
+}
+
+// The calendar goes forward by `wait`.
 data Step {
   wait: Days,
-  is_late: Bool,
+  timing: Timing,
   who: Who,
   screen: Screen,
   place: Place,
@@ -58,7 +72,7 @@ fn history_of(steps: [Step]) -> List<Event> {
   var history = List<Event>(), today = 355
   for step in steps {
     today += step.wait
-    number = if step.is_late { today - 2 } else { today }
+    number = today + step.timing.offset
     date = day(number)
     member = MemberId(step.who.name)
     device = DeviceId(step.screen.name)
@@ -74,7 +88,7 @@ fn history_of(steps: [Step]) -> List<Event> {
         :accept => :accept_invitation(MemberOnDate { date, member })
         :remove => :remove_member(OneMember { member })
         :issue_pass(days) =>
-          :issue_pass(IssuePass { member, from: date, through: day(number + days) })
+          :issue_pass(IssuePass { member, from: date, through: day(number + days - 1) })
         :request => :request_second_home(SecondHome { member, network })
         :approve => :approve_second_home(SecondHome { member, network })
         :drop => :drop_second_home(SecondHome { member, network })
@@ -86,9 +100,84 @@ fn history_of(steps: [Step]) -> List<Event> {
   history
 }
 
-test "every outcome matches the model's" (limits: Limits, steps: [Step; 40]) {
+fn compare_with_model(limits: Limits, steps: [Step]) -> List<Outcome> {
   var plan = family(limits.policy()), model = Model { policy: limits.policy() }
-  for event in history_of(steps) { expect events.apply(edit plan, event) == model.apply(event) }
+  var outcomes = List<Outcome>()
+  for event in history_of(steps) {
+    outcome = events.apply(edit plan, event)
+    expect outcome == model.apply(event)
+    outcomes.push(outcome)
+  }
+
+  outcomes
+}
+
+test "every outcome matches the model's" (limits: Limits, steps: [Step; 40]) {
+  _ = compare_with_model(limits, steps)
+}
+
+fn pick<T: Copy>(edit rng: random.Rng, choices: [T]) -> T { choices[rng.below(choices.size)] }
+
+// Most steps are on time, and most actions are watches.
+fn random_step(edit rng: random.Rng) -> Step {
+  changes: List<Action> = [
+    :check_in,
+    :list,
+    :verify,
+    :invite(pick(edit rng, Role.all)),
+    :accept,
+    :remove,
+    :issue_pass(rng.below(5)),
+    :request,
+    :approve,
+    :drop,
+    :move,
+  ]
+  actions = changes + List.filled(6, Action.watch) + List.filled(3, Action.watch_away)
+  Step {
+    wait: pick(edit rng, [0, 0, 0, 1, 1, 3]),
+    timing: if rng.below(4) == 0 { pick(edit rng, Timing.all) } else { :on_time },
+    who: pick(edit rng, Who.all),
+    screen: pick(edit rng, Screen.all),
+    place: pick(edit rng, Place.all),
+    actions: [pick(edit rng, actions), pick(edit rng, actions), pick(edit rng, actions)],
+  }
+}
+
+// A comparison says nothing about an outcome that never comes up, so these histories are fixed.
+test "long histories match the model, and reach every basis, reason, remedy and rejection" {
+  var rng = random.new(1), outcomes = List<Outcome>()
+  for _ in 0..200 {
+    limits = Limits {
+      tie: rng.below(4),
+      grace: rng.below(4),
+      travel: rng.below(4),
+      moves: rng.below(4),
+      has_spare_place: rng.below(2) == 0,
+    }
+
+    var steps = List<Step>()
+    for _ in 0..150 { steps.push(random_step(edit rng)) }
+    outcomes.append(compare_with_model(limits, steps))
+  }
+
+  for basis in Basis.all {
+    expect outcomes.any(seen => seen is :answered(:allow(allowed)) and allowed.basis == basis)
+  }
+
+  for reason in Reason.all {
+    expect outcomes.any(seen => seen is :answered(:refuse(refused)) and refused.reason == reason)
+  }
+
+  for remedy in Remedy.all {
+    expect outcomes.any(seen => seen is :answered(:refuse(refused)) and refused.remedy == remedy)
+  }
+
+  for step in [Remedy.get_travel_pass, :check_in_at_home] {
+    expect outcomes.any(seen => seen is :answered(:refuse(refused)) and refused.then == step)
+  }
+
+  for rejection in Rejection.all { expect outcomes.has(:rejected(rejection)) }
 }
 
 // Does what a remedy says, which fails if the household rejects it.
