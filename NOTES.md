@@ -3,6 +3,11 @@
 ## Open questions
 SPEC.md leaves these open. Each has the answer that the program gives today.
 
+- **Should a date far in the future be believed?** It is. With no clock, the library can't tell
+  that one event is years ahead from the next being years late, and rule 1 needs it to suppose the
+  second. So after one such event, every new warning in that household is dated then, and leads to
+  no refusal before then. The service should check its dates, and can mend a household by replaying
+  its log without that event. A limit on how late an event can be would bound the cost.
 - **Does all viewing away from home spend travel days?** No. A device that checked in at home
   recently plays anywhere for free, so a commute costs nothing. Travel days are for other devices,
   such as a hotel's TV or a phone on a long trip, and are spent only under a travel pass.
@@ -27,7 +32,8 @@ SPEC.md leaves these open. Each has the answer that the program gives today.
 - A tie is the device's, so any member may use a device that another member checked in.
 - A member is warned about each device. Anyone else is warned once, for all of their devices.
 - A member's warning is cleared when the device checks in at a home, or plays for them on a travel
-  day. Otherwise it never expires. A check-in away from home warns nobody and spends nothing.
+  day, unless that tie ended or that day fell before the warning's date. Otherwise it never expires.
+- A check-in away from home warns nobody and spends nothing.
 - A device with a new id gets a new grace period, so the service's ids have to be stable.
 - A removed member is warned anew, and may verify and watch during that grace period. Someone who
   never joined can't verify.
@@ -43,7 +49,10 @@ SPEC.md leaves these open. Each has the answer that the program gives today.
 - Anyone else's is to accept their invitation, to ask for one, or if the household is full, to get
   their own plan. Where joining wouldn't be enough, the answer's `then` names the second step.
 - Events take effect in the order that they arrive. A late one is judged by its own date, but
-  against the present members and homes. Dates are trusted, even far in the future.
+  against the present members and homes.
+- A warning is dated by the latest watch, check-in or accepted change in the household so far, so a
+  late event doesn't backdate it. An event that's late but newer than all of those looks on time.
+  No answer gives more days left than `grace_days`.
 - A household keeps the policy that it was created with.
 - Ids and network labels can't be empty, and match only if they're spelled exactly alike. A home
   is one network label.

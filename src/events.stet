@@ -40,7 +40,7 @@ pub type Outcome =
 spec fn is_warning(event: Event, outcome: Outcome, person: MemberId, date: Date) -> Bool {
   event is :watch(visit)
     and visit.member == person
-    and visit.date == date
+    and time.days_between(visit.date, date) >= 0
     and outcome is :answered(:verify(_))
 }
 

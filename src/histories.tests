@@ -241,3 +241,8 @@ test "a saved household that breaks its limits isn't read" {
   damaged = json.encode(family()).replace(`"max_members":4`, `"max_members":1`)
   expect json.decode_saved<Household>(damaged) fails json.Error { .. }
 }
+
+test "a household that was saved without a latest date is still read" {
+  saved = json.encode(family()).replace(`,"latest_date":"2027-01-01"`, "")
+  expect json.decode_saved<Household>(saved).latest_date is none
+}

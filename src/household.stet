@@ -1,7 +1,8 @@
 // The library's main module: one household, and the rules for who may watch in it.
 //
 // It has no clock. Each call is judged by the date that it's given, and dates needn't come in
-// order, so a late or misdated event can't cut anyone's grace period short.
+// order. A warning is never dated before an event that came ahead of it, so a late event can't
+// start a grace period that the household knows is already partly over.
 import json { Json }
 import time { Date, Year }
 import ./answers { Allowed, Answer, Basis, Reason, Refused, Remedy, Warned }
@@ -9,6 +10,7 @@ import ./names { DeviceId, MemberId, Network }
 import ./policy { Policy }
 import ./rejections { Rejection }
 
+part household/dates
 part household/members
 part household/moves
 part household/second_homes
@@ -32,6 +34,7 @@ pub type Household {
   pub readonly travel_dates: Map<(MemberId, Year), Set<Date>> = Map(),
   pub readonly warnings: Map<Addressee, Date> = Map(),
   verifications: Set<Verification> = Set(),
+  pub readonly latest_date: Date? = none,  // Of any watch, check-in or accepted change.
 }
   claim @members.has(@owner) and @members.size <= @policy.max_members
 

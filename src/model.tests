@@ -4,6 +4,7 @@
 import time { Date }
 import ./answers { Allowed, Answer, Basis, Reason, Refused, Remedy, Warned }
 import ./events { Event, Invite, IssuePass, MemberOnDate, Move, Outcome, SecondHome }
+import ./fixtures { day }
 import ./household { Verification, Visit }
 import ./names { DeviceId, MemberId, Network }
 import ./policy { Policy }
@@ -27,6 +28,7 @@ pub data Model {
   member_warnings: List<Visit> = [],
   outsider_warnings: List<Visit> = [],
   verifications: List<Verification> = [],
+  dates: List<Date> = [day(0)],  // Of each watch, check-in and accepted change.
 }
 
 pub fn Model.apply(edit self, event: Event) -> Outcome {
@@ -62,6 +64,7 @@ fn Model.invite(edit self, invite: Invite) {
 
   @invitations.retain(sent => sent.member != invite.member)
   @invitations.push(invite)
+  @dates.push(invite.date)
 }
 
 fn Model.is_invited(self, person: MemberId, date: Date) -> Bool {
@@ -80,6 +83,7 @@ fn Model.accept(edit self, reply: MemberOnDate) {
   if invite.role == :child { @children.push(reply.member) }
   @members.push(reply.member)
   @ever_joined.push(reply.member)
+  @dates.push(reply.date)
   @invitations.retain(sent => sent.member != reply.member)
   @outsider_warnings.retain(warning => warning.member != reply.member)
 }
@@ -141,6 +145,7 @@ fn Model.move(edit self, move: Move) {
 
   @home = move.network
   @moves.push(move.date)
+  @dates.push(move.date)
   @main_home_dates = [move.date]
 }
 
@@ -158,9 +163,11 @@ fn Model.verify(edit self, passed: Verification) {
   if not is_within(@policy.grace_days, warned_on, passed.date) { fail Rejection.grace_has_ended }
 
   @verifications.push(passed)
+  @dates.push(passed.date)
 }
 
 fn Model.check_in(edit self, visit: Visit) -> Bool {
+  @dates.push(visit.date)
   here = SecondHome { member: visit.member, network: visit.network }
   if not @members.has(visit.member) { return false }
   if visit.network != @home and not @second_homes.has(here) { return false }
@@ -262,11 +269,11 @@ fn Model.watch(edit self, visit: Visit) -> Answer {
   then = @second_step(visit)
   warned_on = @warned_on(member, device) else {
     edit warnings = if @members.has(member) { @member_warnings } else { @outsider_warnings }
-    warnings.push(visit)
+    warnings.push(Visit { ..visit, date: @dates.max() else panic("this visit is among them") })
     return :verify(Warned { reason, remedy, then, grace_days_left: @policy.grace_days })
   }
 
-  elapsed = date.day_number() - warned_on.day_number()
+  elapsed = max(date, warned_on).day_number() - warned_on.day_number()
   if elapsed > @policy.grace_days {
     :refuse(Refused { reason, remedy, then, warned_on })
   } else if @verifications.has(Verification { date, member, device }) {

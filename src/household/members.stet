@@ -20,6 +20,7 @@ pub fn Household.invite(edit self, person: MemberId, role: Role, date: Date) {
   if @is_member(person) { fail Rejection.already_a_member }
   if @is_full() { fail Rejection.household_full }
 
+  @note_date(date)
   @invitations[person] = Invitation { role, sent_on: date }
 }
 
@@ -47,6 +48,7 @@ pub fn Household.accept_invitation(edit self, person: MemberId, date: Date) {
 
   if @obstacle_to_joining(person, date) is some(rejection) { fail rejection }
 
+  @note_date(date)
   invitation = @invitations.swap_remove(person) else panic("no invitation is an obstacle")
   @members[person] = Member { role: invitation.role }
 }

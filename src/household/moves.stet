@@ -4,7 +4,13 @@ part of household
 // Devices that are tied to the old home keep their tie days, so nobody is cut off while packing.
 pub fn Household.declare_move(edit self, network: Network, date: Date) {
   claim if succeeds {
-    identical(self, Household { ..old self, home: network, moved_on: date, home_seen_on: date })
+    identical(self, Household {
+      ..old self,
+      home: network,
+      moved_on: date,
+      home_seen_on: date,
+      latest_date: @latest_date,
+    })
   }
 
   spec is_too_soon =
@@ -15,6 +21,7 @@ pub fn Household.declare_move(edit self, network: Network, date: Date) {
   if network == @home { fail Rejection.already_a_home }
   if not @may_move(date) { fail Rejection.moved_too_recently }
 
+  @note_date(date)
   @home = network
   @moved_on = date
   @home_seen_on = date

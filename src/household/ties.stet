@@ -20,14 +20,25 @@ fn Household.is_at_home(self, visit: Visit) -> Bool {
 // Returns true if the member is at one of their homes, and then ties the device to it.
 pub fn Household.check_in(edit self, visit: Visit) -> Bool {
   claim result == (old self).is_at_home(visit)
-  claim identical(self, Household { ..old self, ties: @ties, home_seen_on: @home_seen_on })
-  claim if result { @is_tied(visit.device, visit.date) } else { identical(self, old self) }
+  claim identical(self, Household {
+    ..old self,
+    ties: @ties,
+    home_seen_on: @home_seen_on,
+    latest_date: @latest_date,
+  })
+
+  claim if result {
+    @is_tied(visit.device, visit.date)
+  } else {
+    identical(self, Household { ..old self, latest_date: @latest_date })
+  }
 
   // A check-in never shortens a tie, even if it arrives late.
   claim every device: DeviceId, date: Date {
     if (old self).is_tied(device, date) { @is_tied(device, date) }
   }
 
+  @note_date(visit.date)
   if not @is_at_home(visit) { return false }
 
   if visit.network == @home {

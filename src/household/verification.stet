@@ -19,5 +19,6 @@ pub fn Household.record_verification(edit self, verification: Verification) {
     @warned_on(verification.member, verification.device) else fail Rejection.nothing_to_verify
   if @grace_days_left(warned_on, verification.date) is none { fail Rejection.grace_has_ended }
 
+  @note_date(verification.date)
   @verifications.add(verification)
 }

@@ -26,8 +26,9 @@ fn Household.lift_warning(edit self, visit: Visit) {
   }
 }
 
-// Returns none once the grace period has ended.
+// Returns none once the grace period has ended. An attempt that's dated before the warning is
+// late, so it isn't told of more days than the warning gave.
 fn Household.grace_days_left(self, warned_on: Date, date: Date) -> Int? {
-  days_left = @policy.grace_days - time.days_between(warned_on, date)
+  days_left = @policy.grace_days - max(time.days_between(warned_on, date), 0)
   if days_left >= 0 { days_left } else { none }
 }

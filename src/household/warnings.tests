@@ -50,3 +50,28 @@ test "an attempt that's misdated far ahead doesn't end the grace period" {
   _ = plan.watch(Visit { ..attempt, date: Date { year: 9999, month: 12, day: 31 } })
   expect plan.watch(visit(1, "ann", "tv", "inn")) is :verify(Warned { grace_days_left: 6, .. })
 }
+
+test "a warning that a late event gives still has its whole grace period ahead" {
+  var plan = family()
+  expect plan.watch(visit(59, "ann", "phone", "elm")) is :allow(_)
+
+  late = visit(each(-9000, 20, 58), each("ann", "kit", "zed"), "tv", "inn")
+  for date in [late.date, late.date, day(58), day(59)] {
+    expect plan.watch(Visit { ..late, date }) is :verify(Warned { grace_days_left: 7, .. })
+  }
+
+  expect plan.watch(Visit { ..late, date: day(66) }) is :verify(Warned { grace_days_left: 0, .. })
+  expect plan.watch(Visit { ..late, date: day(67) }) is :refuse(refused)
+    and refused.warned_on == day(59)
+}
+
+// NOTES.md asks the owner about this.
+test "a date far ahead is believed, so it puts off new refusals but not those already due" {
+  var plan = family()
+  expect plan.watch(visit(0, "ann", "tv", "inn")) is :verify(_)
+  expect plan.check_in(visit(9000, "kit", "tablet", "elm"))
+  expect plan.watch(visit(1, "ann", "phone", "inn")) is :verify(_)
+  expect plan.watch(visit(8, "ann", "tv", "inn")) is :refuse(_)
+  expect plan.watch(visit(9007, "ann", "phone", "inn")) is :verify(_)
+  expect plan.watch(visit(9008, "ann", "phone", "inn")) is :refuse(_)
+}

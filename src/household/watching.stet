@@ -15,7 +15,8 @@ pub fn Household.watch(edit self, visit: Visit) -> Answer {
       or (result is :verify(warned)
         and warned.grace_days_left == @policy.grace_days
         and addressee.person == visit.member
-        and date == visit.date)
+        and time.days_between(visit.date, date) >= 0
+        and if old @latest_date is some(latest) { time.days_between(latest, date) >= 0 })
   }
 
   // Nobody who has never joined is allowed.
@@ -51,6 +52,7 @@ pub fn Household.watch(edit self, visit: Visit) -> Answer {
       and any pass in passes { pass.from <= visit.date <= pass.through }
   }
 
+  @note_date(visit.date)
   if @admit(visit) is some(basis) { return @allow(visit, basis) }
 
   reason = @reason(visit)
@@ -62,7 +64,7 @@ pub fn Household.watch(edit self, visit: Visit) -> Answer {
   }
 
   warned_on = @warned_on(visit.member, visit.device) else {
-    @warnings[@addressee(visit.member, visit.device)] = visit.date
+    @warnings[@addressee(visit.member, visit.device)] = @today(visit.date)
     return :verify(Warned { reason, remedy, then, grace_days_left: @policy.grace_days })
   }
 
