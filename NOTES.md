@@ -32,7 +32,8 @@ SPEC.md leaves these open. Each has the answer that the program gives today.
 - A tie is the device's, so any member may use a device that another member checked in.
 - A member is warned about each device. Anyone else is warned once, for all of their devices.
 - A member's warning is cleared when the device checks in at a home, or plays for them on a travel
-  day, unless that tie ended or that day fell before the warning's date. Otherwise it never expires.
+  day, unless that tie ended or that day fell before the warning's date. It never just expires.
+- Joining or leaving clears all of a person's warnings. Withdrawing an invitation clears none.
 - A check-in away from home warns nobody and spends nothing.
 - A device with a new id gets a new grace period, so the service's ids have to be stable.
 - A removed member is warned anew, and may verify and watch during that grace period. Someone who

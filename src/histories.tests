@@ -1,6 +1,7 @@
 // Generated histories of a small family, checked against a model of the rules.
 import json
 import random
+import time
 import ./answers { Basis, Reason, Remedy }
 import ./events {
   Event, Invite, IssuePass, MemberOnDate, Move, OnDate, OneMember, Outcome, SecondHome,
@@ -100,14 +101,29 @@ fn history_of(steps: [Step]) -> List<Event> {
   history
 }
 
+// Nobody is refused within the days of grace that they were told were left.
+fn expect_promises_kept(history: [Event], outcomes: [Outcome]) {
+  var promises = List<(Visit, Int)>()
+  for at, event in history {
+    (:watch(visit), :answered(answer)) = (event, outcomes[at]) else continue
+    match answer {
+      :allow(_) => {}
+      :verify(warned) => promises.push((visit, warned.grace_days_left))
+      :refuse(_) => for (told, days_left) in promises {
+        if told.member == visit.member and told.device == visit.device {
+          expect time.days_between(told.date, visit.date) > days_left
+        }
+      }
+    }
+  }
+}
+
 fn compare_with_model(limits: Limits, steps: [Step]) -> List<Outcome> {
   var plan = family(limits.policy()), model = Model { policy: limits.policy() }
-  var outcomes = List<Outcome>()
-  for event in history_of(steps) {
-    outcome = events.apply(edit plan, event)
-    expect outcome == model.apply(event)
-    outcomes.push(outcome)
-  }
+  history = history_of(steps)
+  outcomes = events.replay(edit plan, history)
+  expect_promises_kept(history, outcomes)
+  for at, event in history { expect outcomes[at] == model.apply(event) }
 
   outcomes
 }

@@ -95,6 +95,7 @@ fn Model.remove(edit self, person: MemberId) {
   }
 
   @members.retain(member => member != person)
+  @member_warnings.retain(warning => warning.member != person)
   @children.retain(child => child != person)
   @invitations.retain(sent => sent.member != person)
   @requests.retain(home => home.member != person)

@@ -51,6 +51,7 @@ pub fn Household.accept_invitation(edit self, person: MemberId, date: Date) {
   @note_date(date)
   invitation = @invitations.swap_remove(person) else panic("no invitation is an obstacle")
   @members[person] = Member { role: invitation.role }
+  @forget_warnings(person)
 }
 
 // Removes a member, or withdraws an invitation.
@@ -63,8 +64,6 @@ pub fn Household.remove_member(edit self, person: MemberId) {
   @invitations.swap_remove(person)
   if @members.swap_remove(person) is not none {
     @former_members.add(person)
-
-    // A warning from before they joined says nothing about this removal.
-    @warnings.swap_remove(Addressee { person, device: none })
+    @forget_warnings(person)
   }
 }

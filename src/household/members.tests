@@ -63,3 +63,15 @@ test "someone who would join away from home is told the second step too" {
     and warned.remedy == :ask_for_invitation
     and warned.then == :get_travel_pass
 }
+
+test "rejoining doesn't bring back a warning from an earlier membership" {
+  var plan = family()
+  expect plan.watch(visit(0, "kit", "tv", "inn")) is :verify(_)
+  plan.remove_member("kit")
+
+  attempt = visit(10, "kit", "tv", "inn")
+  expect plan.watch(attempt) is :verify(Warned { grace_days_left: 7, .. })
+  plan.invite("kit", :child, day(10))
+  plan.accept_invitation("kit", day(10))
+  expect plan.watch(attempt) is :verify(Warned { grace_days_left: 7, .. })
+}

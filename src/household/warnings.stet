@@ -26,6 +26,12 @@ fn Household.lift_warning(edit self, visit: Visit) {
   }
 }
 
+// Someone who joins or leaves is owed a new warning. An old one that came back into force would cut
+// short the grace period that they were last told of.
+fn Household.forget_warnings(edit self, person: MemberId) {
+  @warnings.retain((addressee, _) => addressee.person != person)
+}
+
 // Returns none once the grace period has ended. An attempt that's dated before the warning is
 // late, so it isn't told of more days than the warning gave.
 fn Household.grace_days_left(self, warned_on: Date, date: Date) -> Int? {
