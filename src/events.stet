@@ -1,10 +1,13 @@
 // A household's calls as data, for a service that queues or logs them.
 import json { Json }
 import time { Date }
-import ./answers { Answer }
+import ./answers { Allowed, Answer }
 import ./household { Household, Pass, Role, Verification, Visit }
 import ./names { DeviceId, MemberId, Network }
+import ./policy { Policy }
 import ./rejections { Rejection }
+
+part events/warnings
 
 pub type Event =
   | watch(Visit)
@@ -37,25 +40,11 @@ pub type Outcome =
   | done
   | rejected(Rejection)
 
-spec fn is_warning(event: Event, outcome: Outcome, person: MemberId, date: Date) -> Bool {
-  event is :watch(visit)
-    and visit.member == person
-    and time.days_between(visit.date, date) >= 0
-    and outcome is :answered(:verify(_))
-}
-
 pub fn apply(edit plan: Household, event: Event) -> Outcome {
   claim plan.policy == (old plan).policy
 
-  claim every addressee, date in plan.warnings {
-    (old plan).warnings.get(addressee) == date or is_warning(event, result, addressee.person, date)
-  }
-
-  claim if result is :answered(:refuse(refused)) {
-    event is :watch(visit)
-      and (old plan).warned_on(visit.member, visit.device) == refused.warned_on
-      and time.days_between(refused.warned_on, visit.date) > plan.policy.grace_days
-  }
+  claim keeps_date(old plan, event, result, plan)
+  claim keeps_warnings(old plan, event, result, plan)
 
   match event {
     :watch(visit) => return :answered(plan.watch(visit))
@@ -78,17 +67,6 @@ pub fn apply(edit plan: Household, event: Event) -> Outcome {
   :done
 }
 
-// True unless this outcome is a refusal that came before a warning to the same person, or within
-// the grace period which that warning began.
-spec fn is_fair(history: [Event], outcomes: [Outcome], at: Int, grace_days: Int) -> Bool {
-  some(:answered(:refuse(refused))) = outcomes.get(at) else return true
-  history.get(at) is some(:watch(visit))
-    and time.days_between(refused.warned_on, visit.date) > grace_days
-    and any earlier in 0..at {
-      is_warning(history[earlier], outcomes[earlier], visit.member, refused.warned_on)
-    }
-}
-
 // Applies each event in turn. Given a new household and its log, this rebuilds it.
 pub fn replay(edit plan: Household, history: [Event]) -> List<Outcome> {
   spec starts_unwarned = (old plan).warnings.is_empty()
@@ -97,22 +75,16 @@ pub fn replay(edit plan: Household, history: [Event]) -> List<Outcome> {
 
   // Every refusal in any history is fair, whatever order its dates come in.
   claim if starts_unwarned {
-    every at in 0..history.size { is_fair(history, result, at, (old plan).policy.grace_days) }
+    every at in 0..history.size { follows_a_warning(history, result, at, (old plan).policy) }
   }
 
   var outcomes = List<Outcome>()
   for done, event in history {
     invariant outcomes.size == done and plan.policy == (old plan).policy
+    invariant has_reached_all(plan, history, outcomes)
+    invariant if starts_unwarned { has_logged_warnings(plan, history, outcomes) }
     invariant if starts_unwarned {
-      every addressee, date in plan.warnings {
-        any at in 0..done {
-          is_warning(history[at], outcomes[at], addressee.person, date)
-        }
-      }
-    }
-
-    invariant if starts_unwarned {
-      every at in 0..done { is_fair(history, outcomes, at, plan.policy.grace_days) }
+      every at in 0..done { follows_a_warning(history, outcomes, at, plan.policy) }
     }
 
     outcomes.push(apply(edit plan, event))

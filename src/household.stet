@@ -52,9 +52,24 @@ pub type Household {
   claim every _, dates in @travel_dates { dates.size <= @policy.travel_days_per_year }
   claim every pub method except [watch] { identical(@travel_dates, old @travel_dates) }
 
-  // Only watching gives a warning.
+  // Only watching gives a warning. Nothing else brings back one that was cleared, and none outlasts
+  // a person's joining or leaving.
   claim every pub method except [watch] {
     every addressee, date in @warnings { (old @warnings).get(addressee) == date }
+  }
+
+  claim every pub method except [watch] {
+    every person: MemberId, device: DeviceId {
+      if @warned_on(person, device) is some(date) {
+        (old self).warned_on(person, device) == date
+          and @is_member(person) == (old self).is_member(person)
+      }
+    }
+  }
+
+  // The latest date never goes back.
+  claim every pub method {
+    if old @latest_date is some(date) { @has_reached(date) }
   }
 
   // The policy is fixed, so a grace period that was promised can't shrink.

@@ -17,6 +17,8 @@ fn Household.is_full(self) -> Bool { @members.size >= @policy.max_members }
 
 // A new invitation replaces the person's last one. It doesn't hold a place for them.
 pub fn Household.invite(edit self, person: MemberId, role: Role, date: Date) {
+  claim if succeeds { @has_reached(date) }
+
   if @is_member(person) { fail Rejection.already_a_member }
   if @is_full() { fail Rejection.household_full }
 
@@ -45,6 +47,7 @@ pub fn Household.accept_invitation(edit self, person: MemberId, date: Date) {
   }
 
   claim identical(@former_members, old @former_members)
+  claim if succeeds { not (old self).is_member(person) and @has_reached(date) }
 
   if @obstacle_to_joining(person, date) is some(rejection) { fail rejection }
 

@@ -13,6 +13,8 @@ pub fn Household.declare_move(edit self, network: Network, date: Date) {
     })
   }
 
+  claim if succeeds { @has_reached(date) }
+
   spec is_too_soon =
     old @moved_on is some(last) and time.days_between(last, date) < (old @policy).days_between_moves
 

@@ -17,6 +17,11 @@ fn Household.is_at_home(self, visit: Visit) -> Bool {
   visit.network == @home or member.second_home == visit.network
 }
 
+// True if the visit's device is tied for all the tie days that follow it.
+pub spec fn Household.has_come_home(self, visit: Visit) -> Bool {
+  @ties.get(visit.device) is some(tie) and time.days_between(visit.date, tie.checked_in_on) >= 0
+}
+
 // Returns true if the member is at one of their homes, and then ties the device to it.
 pub fn Household.check_in(edit self, visit: Visit) -> Bool {
   claim result == (old self).is_at_home(visit)
@@ -32,6 +37,9 @@ pub fn Household.check_in(edit self, visit: Visit) -> Bool {
   } else {
     identical(self, Household { ..old self, latest_date: @latest_date })
   }
+
+  claim @has_reached(visit.date)
+  claim if result { @has_come_home(visit) }
 
   // A check-in never shortens a tie, even if it arrives late.
   claim every device: DeviceId, date: Date {

@@ -12,6 +12,7 @@ pub fn Household.record_verification(edit self, verification: Verification) {
     and time.days_between(date, verification.date) <= (old @policy).grace_days
 
   claim succeeds == (is_in_grace and (old self).has_ever_joined(verification.member))
+  claim if succeeds { @has_reached(verification.date) }
 
   if not @has_ever_joined(verification.member) { fail Rejection.not_a_member }
 

@@ -9,14 +9,29 @@ pub fn Household.watch(edit self, visit: Visit) -> Answer {
       and time.days_between(refused.warned_on, visit.date) > @policy.grace_days
   }
 
-  // A warning is recorded only as it's given, to this viewer, with the whole grace period ahead.
-  claim every addressee, date in @warnings {
-    (old @warnings).get(addressee) == date
-      or (result is :verify(warned)
-        and warned.grace_days_left == @policy.grace_days
-        and addressee.person == visit.member
-        and time.days_between(visit.date, date) >= 0
-        and if old @latest_date is some(latest) { time.days_between(latest, date) >= 0 })
+  // A warning is recorded only as it's given, to this viewer, with the whole grace period ahead. A
+  // member's is about this device alone.
+  claim every person: MemberId, device: DeviceId {
+    if @warned_on(person, device) is some(date) {
+      (old self).warned_on(person, device) == date
+        or (result is :verify(warned)
+          and warned.grace_days_left == @policy.grace_days
+          and person == visit.member
+          and (device == visit.device or not @is_member(person))
+          and date == @latest_date)
+    }
+  }
+
+  claim @has_reached(visit.date)
+  claim identical(@members, old @members)
+  claim if result is :verify(Warned { reason, .. }) | :refuse(Refused { reason, .. }) {
+    (reason == :not_a_member) == not @is_member(visit.member)
+  }
+
+  // Coming home clears the warnings about a device, and a travel day clears this member's.
+  claim if result is :allow(Allowed { basis: :home | :second_home, .. }) { @has_come_home(visit) }
+  claim if result is :allow(Allowed { basis: :travel_day, .. }) {
+    if @warned_on(visit.member, visit.device) is some(date) { date > visit.date }
   }
 
   // Nobody who has never joined is allowed.
