@@ -39,6 +39,21 @@ fn Household.may_travel(self, member: MemberId, date: Date) -> Bool {
 
 // Returns true if the date is paid for, whether by this call or by an earlier one.
 fn Household.spend_travel_day(edit self, member: MemberId, date: Date) -> Bool {
+  spec is_charged = result and not (old self).has_spent(member, date)
+
+  claim identical(self, Household { ..old self, travel_dates: @travel_dates })
+  claim result == (old self).may_travel(member, date)
+  claim result or identical(self, old self)
+  claim every other: MemberId, day: Date {
+    @has_spent(other, day)
+      == ((old self).has_spent(other, day) or (result and other == member and day == date))
+  }
+
+  claim every other: MemberId, year: Year {
+    (old self).travel_days_left(other, year) - @travel_days_left(other, year)
+      == if is_charged and other == member and year == date.year { 1 } else { 0 }
+  }
+
   if not @may_travel(member, date) { return false }
 
   @travel_dates.get_or_insert((member, date.year), Set()).add(date)

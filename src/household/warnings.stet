@@ -20,6 +20,12 @@ pub fn Household.warned_on(self, person: MemberId, device: DeviceId) -> Date? {
 
 // A member who answers a warning with a pass is owed a new warning when that runs out.
 fn Household.lift_warning(edit self, visit: Visit) {
+  claim identical(self, Household { ..old self, warnings: @warnings })
+  claim every addressee, date in @warnings {
+    (old @warnings).get(addressee) == date
+      and (addressee != @addressee(visit.member, visit.device) or date > visit.date)
+  }
+
   addressee = @addressee(visit.member, visit.device)
   if @warnings.get(addressee) is some(date) and date <= visit.date {
     @warnings.swap_remove(addressee)

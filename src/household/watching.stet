@@ -67,8 +67,38 @@ pub fn Household.watch(edit self, visit: Visit) -> Answer {
       and any pass in passes { pass.from <= visit.date <= pass.through }
   }
 
-  @note_date(visit.date)
-  if @admit(visit) is some(basis) { return @allow(visit, basis) }
+  if @admit(visit) is some(basis) { @allow(visit, basis) } else { @challenge(visit) }
+}
+
+// Answers a visit that wasn't admitted.
+fn Household.challenge(edit self, visit: Visit) -> Answer {
+  claim identical(self, Household { ..old self, warnings: @warnings })
+  claim every addressee: Addressee {
+    addressee == @addressee(visit.member, visit.device)
+      or @warnings.get(addressee) == (old @warnings).get(addressee)
+  }
+
+  claim if result is :allow(allowed) {
+    allowed.basis == :verified and @has_ever_joined(visit.member)
+  }
+
+  claim if result is :verify(Warned { reason, .. }) | :refuse(Refused { reason, .. }) {
+    (reason == :not_a_member) == not @is_member(visit.member)
+  }
+
+  claim if (old self).warned_on(visit.member, visit.device) is some(date) {
+    identical(@warnings, old @warnings) and match result {
+      :refuse(refused) =>
+        refused.warned_on == date and time.days_between(date, visit.date) > @policy.grace_days
+      :verify(warned) => 0 <= warned.grace_days_left <= @policy.grace_days
+        and time.days_between(date, visit.date) + warned.grace_days_left <= @policy.grace_days
+      :allow(_) => time.days_between(date, visit.date) <= @policy.grace_days
+    }
+  } else {
+    result is :verify(warned)
+      and warned.grace_days_left == @policy.grace_days
+      and @warnings.get(@addressee(visit.member, visit.device)) == @today(visit.date)
+  }
 
   reason = @reason(visit)
   remedy = @remedy(visit)
@@ -98,11 +128,11 @@ fn Household.allow(self, visit: Visit, basis: Basis) -> Answer {
 
 // Lets a member in on the first basis that applies. The free ones come first.
 fn Household.admit(edit self, visit: Visit) -> Basis? {
-  if not @is_member(visit.member) { return none }
   if @check_in(visit) {
     return if visit.network == @home { :home } else { :second_home }
   }
 
+  if not @is_member(visit.member) { return none }
   if @is_tied(visit.device, visit.date) { return :tied_device }
   if not @spend_travel_day(visit.member, visit.date) { return none }
 
