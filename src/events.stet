@@ -7,6 +7,7 @@ import ./names { DeviceId, MemberId, Network }
 import ./policy { Policy }
 import ./rejections { Rejection }
 
+part events/promises
 part events/warnings
 
 pub type Event =
@@ -45,6 +46,7 @@ pub fn apply(edit plan: Household, event: Event) -> Outcome {
 
   claim keeps_date(old plan, event, result, plan)
   claim keeps_warnings(old plan, event, result, plan)
+  claim can_keep_promise(plan, event, result)
 
   match event {
     :watch(visit) => return :answered(plan.watch(visit))
@@ -78,6 +80,9 @@ pub fn replay(edit plan: Household, history: [Event]) -> List<Outcome> {
     every at in 0..history.size { follows_a_warning(history, result, at, (old plan).policy) }
   }
 
+  // Nobody is refused within the days that they were told were left, whatever the household's past.
+  claim every at in 0..history.size { breaks_no_promise(history, result, at) }
+
   var outcomes = List<Outcome>()
   for done, event in history {
     invariant outcomes.size == done and plan.policy == (old plan).policy
@@ -86,6 +91,9 @@ pub fn replay(edit plan: Household, history: [Event]) -> List<Outcome> {
     invariant if starts_unwarned {
       every at in 0..done { follows_a_warning(history, outcomes, at, plan.policy) }
     }
+
+    invariant every at in 0..done { can_keep_promise(plan, history[at], outcomes[at]) }
+    invariant every at in 0..done { breaks_no_promise(history, outcomes, at) }
 
     outcomes.push(apply(edit plan, event))
   }

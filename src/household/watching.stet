@@ -22,6 +22,14 @@ pub fn Household.watch(edit self, visit: Visit) -> Answer {
     }
   }
 
+  // The days left that an answer gives are all within the grace period.
+  claim if result is :verify(warned) {
+    0 <= warned.grace_days_left <= @policy.grace_days
+      and if @warned_on(visit.member, visit.device) is some(date) {
+        time.days_between(date, visit.date) + warned.grace_days_left <= @policy.grace_days
+      }
+  }
+
   claim @has_reached(visit.date)
   claim identical(@members, old @members)
   claim if result is :verify(Warned { reason, .. }) | :refuse(Refused { reason, .. }) {
