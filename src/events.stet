@@ -8,6 +8,7 @@ import ./policy { Policy }
 import ./rejections { Rejection }
 
 part events/promises
+part events/second_homes
 part events/warnings
 
 pub type Event =
@@ -47,6 +48,7 @@ pub fn apply(edit plan: Household, event: Event) -> Outcome {
   claim keeps_date(old plan, event, result, plan)
   claim keeps_warnings(old plan, event, result, plan)
   claim can_keep_promise(plan, event, result)
+  claim keeps_second_homes(old plan, event, result, plan)
 
   match event {
     :watch(visit) => return :answered(plan.watch(visit))
@@ -73,6 +75,8 @@ pub fn apply(edit plan: Household, event: Event) -> Outcome {
 pub fn replay(edit plan: Household, history: [Event]) -> List<Outcome> {
   spec starts_unwarned = (old plan).warnings.is_empty()
 
+  spec starts_with_one_home = every person: MemberId { (old plan).second_home_of(person) is none }
+
   claim result.size == history.size
 
   // Every refusal in any history is fair, whatever order its dates come in.
@@ -82,6 +86,11 @@ pub fn replay(edit plan: Household, history: [Event]) -> List<Outcome> {
 
   // Nobody is refused within the days that they were told were left, whatever the household's past.
   claim every at in 0..history.size { breaks_no_promise(history, result, at) }
+
+  // A second home is recognized from its approval to its end, and at no other time.
+  claim if starts_with_one_home {
+    every at in 0..history.size { follows_approvals(history, result, at) }
+  }
 
   var outcomes = List<Outcome>()
   for done, event in history {
@@ -94,6 +103,11 @@ pub fn replay(edit plan: Household, history: [Event]) -> List<Outcome> {
 
     invariant every at in 0..done { can_keep_promise(plan, history[at], outcomes[at]) }
     invariant every at in 0..done { breaks_no_promise(history, outcomes, at) }
+
+    invariant if starts_with_one_home { has_logged_approvals(plan, history, outcomes) }
+    invariant if starts_with_one_home {
+      every at in 0..done { follows_approvals(history, outcomes, at) }
+    }
 
     outcomes.push(apply(edit plan, event))
   }

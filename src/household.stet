@@ -48,6 +48,11 @@ pub type Household {
     member.role == :child or (member.second_home is none and member.requested_home is none)
   }
 
+  // An approval lasts until it's replaced or dropped, or the child leaves. Nothing else gives one.
+  claim every pub method except [approve_second_home, drop_second_home, remove_member] {
+    every person: MemberId { @second_home_of(person) == (old self).second_home_of(person) }
+  }
+
   // Nobody spends more than a year's allowance, and only watching spends any of it.
   claim every _, dates in @travel_dates { dates.size <= @policy.travel_days_per_year }
   claim every pub method except [watch] { identical(@travel_dates, old @travel_dates) }
@@ -93,6 +98,7 @@ pub Household is Json { is_saved = true }
 
 pub fn Household.new(policy: Policy, owner: MemberId, home: Network) -> Household {
   claim every person: MemberId { result.is_member(person) == (person == owner) }
+  claim every person: MemberId { result.second_home_of(person) is none }
   claim result.former_members.is_empty()
     and result.travel_dates.is_empty()
     and result.warnings.is_empty()

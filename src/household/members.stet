@@ -60,6 +60,9 @@ pub fn Household.accept_invitation(edit self, person: MemberId, date: Date) {
 // Removes a member, or withdraws an invitation.
 pub fn Household.remove_member(edit self, person: MemberId) {
   claim if succeeds { not @is_member(person) and not @invitations.has(person) }
+  claim every other: MemberId {
+    other == person or @members.get(other) == (old @members).get(other)
+  }
 
   if person == @owner { fail Rejection.owner_cannot_leave }
   if not @is_member(person) and not @invitations.has(person) { fail Rejection.not_a_member }

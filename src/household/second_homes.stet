@@ -1,6 +1,10 @@
 // A child may live in two homes. The family asks for the second, and the service approves it.
 part of household
 
+pub spec fn Household.second_home_of(self, person: MemberId) -> Network? {
+  if @members.get(person) is some(member) { member.second_home } else { none }
+}
+
 // A new request replaces the last one. An approved home stays in force while the request waits.
 pub fn Household.request_second_home(edit self, child: MemberId, network: Network) {
   edit member = @members.get(child) else fail Rejection.not_a_member
@@ -13,8 +17,12 @@ pub fn Household.request_second_home(edit self, child: MemberId, network: Networ
 // This names the network, so that a request which changed during its review isn't approved unseen.
 pub fn Household.approve_second_home(edit self, child: MemberId, network: Network) {
   claim succeeds == ((old @members).get(child) is some(member) and member.requested_home == network)
-  claim if succeeds {
-    @members.get(child) is some(member) and member.second_home == network
+  claim every person: MemberId {
+    if succeeds and person == child {
+      @second_home_of(person) == network
+    } else {
+      @second_home_of(person) == (old self).second_home_of(person)
+    }
   }
 
   edit member = @members.get(child) else fail Rejection.not_a_member
@@ -26,6 +34,14 @@ pub fn Household.approve_second_home(edit self, child: MemberId, network: Networ
 
 // Declines a request, or ends an approved home. Devices that are tied there keep their tie days.
 pub fn Household.drop_second_home(edit self, child: MemberId, network: Network) {
+  claim every person: MemberId {
+    if person == child and (old self).second_home_of(child) == network {
+      succeeds and @second_home_of(person) is none
+    } else {
+      @second_home_of(person) == (old self).second_home_of(person)
+    }
+  }
+
   edit member = @members.get(child) else fail Rejection.not_a_member
   if member.second_home == network {
     member.second_home = none

@@ -53,9 +53,16 @@ pub fn Household.watch(edit self, visit: Visit) -> Answer {
     result is :allow(_) and identical(@travel_dates, old @travel_dates)
   }
 
+  // An answer names a home just when the member is at that home.
+  spec basis = if result is :allow(allowed) { some(allowed.basis) } else { none }
+
+  claim (basis == :home) == (@is_member(visit.member) and visit.network == @home)
+  claim (basis == :second_home)
+    == (@second_home_of(visit.member) == visit.network and visit.network != @home)
+
   // The first travel answer on a date records that date, and takes one day from its member. No
   // other answer takes any, and a recorded date is never forgotten.
-  spec is_travel = result is :allow(allowed) and allowed.basis == :travel_day
+  spec is_travel = basis == :travel_day
   spec is_charged = is_travel and not (old self).has_spent(visit.member, visit.date)
 
   claim every member: MemberId, date: Date {
