@@ -7,6 +7,7 @@ import ./names { DeviceId, MemberId, Network }
 import ./policy { Policy }
 import ./rejections { Rejection }
 
+part events/passes
 part events/promises
 part events/second_homes
 part events/warnings
@@ -48,6 +49,7 @@ pub fn apply(edit plan: Household, event: Event) -> Outcome {
   claim keeps_date(old plan, event, result, plan)
   claim keeps_warnings(old plan, event, result, plan)
   claim can_keep_promise(plan, event, result)
+  claim keeps_passes(old plan, event, result, plan)
   claim keeps_second_homes(old plan, event, result, plan)
 
   match event {
@@ -75,6 +77,7 @@ pub fn apply(edit plan: Household, event: Event) -> Outcome {
 pub fn replay(edit plan: Household, history: [Event]) -> List<Outcome> {
   spec starts_unwarned = (old plan).warnings.is_empty()
 
+  spec starts_without_travel = (old plan).passes.is_empty() and (old plan).travel_dates.is_empty()
   spec starts_with_one_home = every person: MemberId { (old plan).second_home_of(person) is none }
 
   claim result.size == history.size
@@ -92,6 +95,11 @@ pub fn replay(edit plan: Household, history: [Event]) -> List<Outcome> {
     every at in 0..history.size { follows_approvals(history, result, at) }
   }
 
+  // Every travel day is under a pass that was issued earlier, to that member and for that date.
+  claim if starts_without_travel {
+    every at in 0..history.size { follows_a_pass(history, result, at) }
+  }
+
   var outcomes = List<Outcome>()
   for done, event in history {
     invariant outcomes.size == done and plan.policy == (old plan).policy
@@ -107,6 +115,11 @@ pub fn replay(edit plan: Household, history: [Event]) -> List<Outcome> {
     invariant if starts_with_one_home { has_logged_approvals(plan, history, outcomes) }
     invariant if starts_with_one_home {
       every at in 0..done { follows_approvals(history, outcomes, at) }
+    }
+
+    invariant if starts_without_travel { has_logged_passes(plan, history, outcomes) }
+    invariant if starts_without_travel {
+      every at in 0..done { follows_a_pass(history, outcomes, at) }
     }
 
     outcomes.push(apply(edit plan, event))

@@ -53,6 +53,9 @@ pub type Household {
     every person: MemberId { @second_home_of(person) == (old self).second_home_of(person) }
   }
 
+  // The only passes are those that were issued, and none is taken away.
+  claim every pub method except [issue_pass] { identical(@passes, old @passes) }
+
   // Nobody spends more than a year's allowance, and only watching spends any of it.
   claim every _, dates in @travel_dates { dates.size <= @policy.travel_days_per_year }
   claim every pub method except [watch] { identical(@travel_dates, old @travel_dates) }
@@ -100,6 +103,7 @@ pub fn Household.new(policy: Policy, owner: MemberId, home: Network) -> Househol
   claim every person: MemberId { result.is_member(person) == (person == owner) }
   claim every person: MemberId { result.second_home_of(person) is none }
   claim result.former_members.is_empty()
+    and result.passes.is_empty()
     and result.travel_dates.is_empty()
     and result.warnings.is_empty()
 

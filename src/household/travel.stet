@@ -5,8 +5,21 @@ part of household
 // Both dates are included.
 pub data Pass { from: Date, through: Date }
 
+pub spec fn Household.holds_pass(self, member: MemberId, date: Date) -> Bool {
+  @passes.get(member) is some(passes) and any pass in passes { pass.from <= date <= pass.through }
+}
+
 // A pass costs nothing by itself. Only the dates on which it's needed are spent.
 pub fn Household.issue_pass(edit self, member: MemberId, pass: Pass) {
+  claim succeeds
+    == (@is_member(member)
+      and 0 <= time.days_between(pass.from, pass.through) < @policy.max_pass_days)
+  claim every other: MemberId, date: Date {
+    @holds_pass(other, date)
+      == ((old self).holds_pass(other, date)
+        or (succeeds and other == member and pass.from <= date <= pass.through))
+  }
+
   if not @is_member(member) { fail Rejection.not_a_member }
 
   days = time.days_between(pass.from, pass.through) + 1
@@ -17,6 +30,8 @@ pub fn Household.issue_pass(edit self, member: MemberId, pass: Pass) {
 }
 
 fn Household.has_pass(self, member: MemberId, date: Date) -> Bool {
+  claim result == @holds_pass(member, date)
+
   passes = @passes.get(member) else return false
 
   // The newest pass is the likeliest one.
@@ -29,6 +44,7 @@ pub fn Household.has_spent(self, member: MemberId, date: Date) -> Bool {
 
 pub fn Household.travel_days_left(self, member: MemberId, year: Year) -> Int {
   claim 0 <= result <= @policy.travel_days_per_year
+  claim if not @travel_dates.has((member, year)) { result == @policy.travel_days_per_year }
 
   @policy.travel_days_per_year - (@travel_dates.get((member, year))?.size else 0)
 }

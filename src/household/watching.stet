@@ -77,9 +77,19 @@ pub fn Household.watch(edit self, visit: Visit) -> Answer {
   }
 
   // A day is spent only under a pass for that date.
-  claim if is_charged {
-    (old @passes).get(visit.member) is some(passes)
-      and any pass in passes { pass.from <= visit.date <= pass.through }
+  claim if is_charged { (old self).holds_pass(visit.member, visit.date) }
+
+  // A member who has paid for the date, or who has a pass and a day to pay with, needn't verify.
+  spec can_pay = (old self).holds_pass(visit.member, visit.date)
+    and (old self).travel_days_left(visit.member, visit.date.year) > 0
+
+  claim if @is_member(visit.member)
+      and (can_pay or (old self).has_spent(visit.member, visit.date)) {
+    basis is not none and basis != :verified
+  }
+
+  claim if result is :allow(allowed) {
+    allowed.travel_days_left == @travel_days_left(visit.member, visit.date.year)
   }
 
   if @admit(visit) is some(basis) { @allow(visit, basis) } else { @challenge(visit) }
@@ -94,7 +104,9 @@ fn Household.challenge(edit self, visit: Visit) -> Answer {
   }
 
   claim if result is :allow(allowed) {
-    allowed.basis == :verified and @has_ever_joined(visit.member)
+    allowed.basis == :verified
+      and @has_ever_joined(visit.member)
+      and allowed.travel_days_left == @travel_days_left(visit.member, visit.date.year)
   }
 
   claim if result is :verify(Warned { reason, .. }) | :refuse(Refused { reason, .. }) {
