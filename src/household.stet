@@ -80,8 +80,17 @@ pub type Household {
     if old @latest_date is some(date) { @has_reached(date) }
   }
 
-  // The policy is fixed, so a grace period that was promised can't shrink.
-  claim every pub method { @policy == old @policy }
+  // The owner is fixed. So is the policy, so a grace period that was promised can't shrink.
+  claim every pub method { @owner == old @owner and @policy == old @policy }
+
+  // Only a declared move changes the main home, or the wait for the next one.
+  claim every pub method except [declare_move] { @home == old @home and @moved_on == old @moved_on }
+
+  // Only a visit ties a device, and only the service says who passed a verification.
+  claim every pub method except [check_in, watch] { identical(@ties, old @ties) }
+  claim every pub method except [record_verification] {
+    identical(@verifications, old @verifications)
+  }
 
   // A rejected change does nothing.
   claim every pub method {
@@ -96,13 +105,27 @@ pub type Household {
     }
   }
 
+  // The only invitations are those that were sent, and the only way out is to be removed.
+  claim every pub method except [invite] {
+    every person, invitation in @invitations { (old @invitations).get(person) == invitation }
+  }
+
+  claim every pub method except [remove_member] {
+    every person, member in old @members {
+      @members.get(person) is some(now) and now.role == member.role
+    }
+  }
+
 // A service can save a household between calls. Reading one back checks the limits above.
 pub Household is Json { is_saved = true }
 
 pub fn Household.new(policy: Policy, owner: MemberId, home: Network) -> Household {
+  claim result.policy == policy and result.owner == owner and result.home == home
   claim every person: MemberId { result.is_member(person) == (person == owner) }
   claim every person: MemberId { result.second_home_of(person) is none }
   claim result.former_members.is_empty()
+    and result.invitations.is_empty()
+    and result.ties.is_empty()
     and result.passes.is_empty()
     and result.travel_dates.is_empty()
     and result.warnings.is_empty()

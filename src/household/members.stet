@@ -17,7 +17,13 @@ fn Household.is_full(self) -> Bool { @members.size >= @policy.max_members }
 
 // A new invitation replaces the person's last one. It doesn't hold a place for them.
 pub fn Household.invite(edit self, person: MemberId, role: Role, date: Date) {
-  claim if succeeds { @has_reached(date) }
+  claim if succeeds {
+    @has_reached(date) and @invitations.get(person) == Invitation { role, sent_on: date }
+  }
+
+  claim every other: MemberId {
+    other == person or @invitations.get(other) == (old @invitations).get(other)
+  }
 
   if @is_member(person) { fail Rejection.already_a_member }
   if @is_full() { fail Rejection.household_full }
@@ -36,10 +42,12 @@ fn Household.obstacle_to_joining(self, person: MemberId, date: Date) -> Rejectio
 }
 
 pub fn Household.accept_invitation(edit self, person: MemberId, date: Date) {
-  // Only someone with an unexpired invitation joins.
+  // Only someone with an unexpired invitation joins, in the role that it gave, and it's used up.
   claim if succeeds {
     (old @invitations).get(person) is some(invitation)
       and time.days_between(invitation.sent_on, date) <= @policy.invitation_days
+      and @members.get(person) == Member { role: invitation.role }
+      and not @invitations.has(person)
   }
 
   claim every other: MemberId {
@@ -63,6 +71,8 @@ pub fn Household.remove_member(edit self, person: MemberId) {
   claim every other: MemberId {
     other == person or @members.get(other) == (old @members).get(other)
   }
+
+  claim every other: MemberId { @has_ever_joined(other) == (old self).has_ever_joined(other) }
 
   if person == @owner { fail Rejection.owner_cannot_leave }
   if not @is_member(person) and not @invitations.has(person) { fail Rejection.not_a_member }

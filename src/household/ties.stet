@@ -5,6 +5,8 @@ pub data Tie { home: Network, checked_in_on: Date }
 
 // Returns the devices that still belong to the household, in the order that they were first tied.
 pub fn Household.tied_devices(self, date: Date) -> List<DeviceId> {
+  claim every device: DeviceId { result.has(device) == @is_tied(device, date) }
+
   @ties.keys().filter(device => @is_tied(device, date))
 }
 
@@ -22,9 +24,15 @@ pub spec fn Household.has_come_home(self, visit: Visit) -> Bool {
   @ties.get(visit.device) is some(tie) and time.days_between(visit.date, tie.checked_in_on) >= 0
 }
 
+pub spec fn Household.would_tie(self, visit: Visit, device: DeviceId, date: Date) -> Bool {
+  device == visit.device and time.days_between(visit.date, date) <= @policy.tie_days
+}
+
 // Returns true if the member is at one of their homes, and then ties the device to it.
 pub fn Household.check_in(edit self, visit: Visit) -> Bool {
-  claim result == (old self).is_at_home(visit)
+  claim result
+    == (@is_member(visit.member)
+      and (visit.network == @home or @second_home_of(visit.member) == visit.network))
   claim identical(self, Household {
     ..old self,
     ties: @ties,
@@ -41,9 +49,10 @@ pub fn Household.check_in(edit self, visit: Visit) -> Bool {
   claim @has_reached(visit.date)
   claim if result { @has_come_home(visit) }
 
-  // A check-in never shortens a tie, even if it arrives late.
+  // It ties this device for `tie_days`, and never shortens a tie, even if it arrives late.
   claim every device: DeviceId, date: Date {
-    if (old self).is_tied(device, date) { @is_tied(device, date) }
+    @is_tied(device, date)
+      == ((old self).is_tied(device, date) or (result and @would_tie(visit, device, date)))
   }
 
   @note_date(visit.date)

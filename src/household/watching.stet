@@ -60,6 +60,21 @@ pub fn Household.watch(edit self, visit: Visit) -> Answer {
   claim (basis == :second_home)
     == (@second_home_of(visit.member) == visit.network and visit.network != @home)
 
+  // Only watching at a home ties a device, and only a device that's tied is let in as one.
+  claim if basis == :tied_device { (old self).is_tied(visit.device, visit.date) }
+  claim every device: DeviceId, date: Date {
+    @is_tied(device, date)
+      == ((old self).is_tied(device, date)
+        or (basis is some(:home | :second_home) and @would_tie(visit, device, date)))
+  }
+
+  // Verifying is no use once the grace period has ended, and it's all that lets in a former member.
+  claim if basis is not none and not @is_member(visit.member) { basis == :verified }
+  claim if (old self).warned_on(visit.member, visit.device) is some(date)
+      and time.days_between(date, visit.date) > @policy.grace_days {
+    result is not :verify(_) and basis != :verified
+  }
+
   // The first travel answer on a date records that date, and takes one day from its member. No
   // other answer takes any, and a recorded date is never forgotten.
   spec is_travel = basis == :travel_day
