@@ -6,11 +6,12 @@ import ./answers { Basis, Reason, Remedy }
 import ./events {
   Event, Invite, IssuePass, MemberOnDate, Move, OnDate, OneMember, Outcome, SecondHome,
 }
-import ./fixtures { day, family }
-import ./household { Household, Pass, Role, Verification, Visit }
+import ./fixtures { day, family, remedy_in }
+import ./household { Household, Role, Verification, Visit }
 import ./model { Model }
 import ./names { DeviceId, MemberId, Network }
 import ./policy { Policy }
+import ./proved
 import ./rejections { Rejection }
 
 // With so few names and such short periods, steps often meet each other and the limits.
@@ -196,53 +197,22 @@ test "long histories match the model, and reach every basis, reason, remedy and 
   for rejection in Rejection.all { expect outcomes.has(:rejected(rejection)) }
 }
 
-// Does what a remedy says, which fails if the household rejects it.
-fn follow(edit plan: Household, remedy: Remedy, visit: Visit) {
-  Visit { date, member, network, .. } = visit
-  match remedy {
-    :accept_invitation => plan.accept_invitation(member, date)
-    :ask_for_invitation => {
-      plan.invite(member, :adult, date)
-      plan.accept_invitation(member, date)
-    }
-    :get_own_plan => {
-      expect plan.invite(member, :adult, date) fails :household_full
-      plan = Household(plan.policy, member, network)
-    }
-    :get_second_home_approved => plan.approve_second_home(member, network)
-    :get_travel_pass => plan.issue_pass(member, Pass { from: date, through: date })
-    :request_second_home => {
-      plan.request_second_home(member, network)
-      plan.approve_second_home(member, network)
-    }
-    :declare_move => plan.declare_move(network, date)
-    :check_in_at_home => expect plan.check_in(Visit { ..visit, network: plan.home })
-  }
-}
-
 test "every remedy restores access, and a member can verify when asked" (
   limits: Limits,
   steps: [Step; 40],
 ) {
   var plan = family(limits.policy())
   for event in history_of(steps) {
-    (:watch(visit), :answered(answer)) = (event, events.apply(edit plan, event)) else continue
-    (remedy, then) = match answer {
-      :allow(_) => continue
-      :verify(warned) => (warned.remedy, warned.then)
-      :refuse(refused) => (refused.remedy, refused.then)
+    if event is :watch(visit) {
+      for role in Role.all { expect proved.remedy_restores_access(plan, visit, role) }
+      expect proved.verifying_restores_access(plan, visit)
     }
 
-    var remedied = copy plan
-    follow(edit remedied, remedy, visit)
-    if then is some(next) { follow(edit remedied, next, visit) }
-    expect remedied.watch(visit) is :allow(allowed) and allowed.basis != :verified
-
-    if answer is :verify(_) and plan.has_ever_joined(visit.member) {
-      var verified = copy plan
-      Visit { date, member, device, .. } = visit
-      verified.record_verification(Verification { date, member, device })
-      expect verified.watch(visit) is :allow(_)
+    outcome = events.apply(edit plan, event)
+    if event is :watch(visit)
+        and outcome is :answered(answer)
+        and remedy_in(answer) == :get_own_plan {
+      expect plan.invite(visit.member, :adult, visit.date) fails :household_full
     }
   }
 }

@@ -17,6 +17,7 @@ fn Household.is_full(self) -> Bool { @members.size >= @policy.max_members }
 
 // A new invitation replaces the person's last one. It doesn't hold a place for them.
 pub fn Household.invite(edit self, person: MemberId, role: Role, date: Date) {
+  claim fails == (@is_member(person) or @is_full())
   claim if succeeds {
     @has_reached(date) and @invitations.get(person) == Invitation { role, sent_on: date }
   }
@@ -54,6 +55,7 @@ pub fn Household.accept_invitation(edit self, person: MemberId, date: Date) {
     @is_member(other) == ((old self).is_member(other) or (succeeds and other == person))
   }
 
+  claim succeeds == ((old self).obstacle_to_joining(person, date) is none)
   claim identical(@former_members, old @former_members)
   claim if succeeds { not (old self).is_member(person) and @has_reached(date) }
 

@@ -7,6 +7,15 @@ pub spec fn Household.second_home_of(self, person: MemberId) -> Network? {
 
 // A new request replaces the last one. An approved home stays in force while the request waits.
 pub fn Household.request_second_home(edit self, child: MemberId, network: Network) {
+  claim succeeds
+    == ((old @members).get(child) is some(member)
+      and member.role == :child
+      and member.second_home != network
+      and network != @home)
+  claim if succeeds {
+    @members.get(child) is some(member) and member.requested_home == network
+  }
+
   edit member = @members.get(child) else fail Rejection.not_a_member
   if member.role != :child { fail Rejection.not_a_child }
   if network == @home or member.second_home == network { fail Rejection.already_a_home }

@@ -42,6 +42,11 @@ pub fn Household.watch(edit self, visit: Visit) -> Answer {
     if @warned_on(visit.member, visit.device) is some(date) { date > visit.date }
   }
 
+  // The steps that an answer names are open to the viewer. src/proved.stet shows that they work.
+  claim if result is :verify(Warned { remedy, then, .. }) | :refuse(Refused { remedy, then, .. }) {
+    @is_way_back(visit, remedy, then)
+  }
+
   // Nobody who has never joined is allowed.
   claim if result is :allow(_) { @has_ever_joined(visit.member) }
 
@@ -112,6 +117,8 @@ pub fn Household.watch(edit self, visit: Visit) -> Answer {
 
 // Answers a visit that wasn't admitted.
 fn Household.challenge(edit self, visit: Visit) -> Answer {
+  proved require not @is_member(visit.member) or visit.network != @home
+
   claim identical(self, Household { ..old self, warnings: @warnings })
   claim every addressee: Addressee {
     addressee == @addressee(visit.member, visit.device)
@@ -126,6 +133,10 @@ fn Household.challenge(edit self, visit: Visit) -> Answer {
 
   claim if result is :verify(Warned { reason, .. }) | :refuse(Refused { reason, .. }) {
     (reason == :not_a_member) == not @is_member(visit.member)
+  }
+
+  claim if result is :verify(Warned { remedy, then, .. }) | :refuse(Refused { remedy, then, .. }) {
+    @is_way_back(visit, remedy, then)
   }
 
   claim if (old self).warned_on(visit.member, visit.device) is some(date) {
@@ -187,6 +198,32 @@ fn Household.reason(self, visit: Visit) -> Reason {
   if not @is_member(visit.member) { return :not_a_member }
 
   if @has_pass(visit.member, visit.date) { :no_travel_days } else { :away_from_home }
+}
+
+// True if the household would accept these steps, and then admit the visit.
+pub spec fn Household.is_way_back(self, visit: Visit, remedy: Remedy, then: Remedy?) -> Bool {
+  has_days = @travel_days_left(visit.member, visit.date.year) > 0
+  if @members.get(visit.member) is some(member) {
+    return then is none and visit.network != @home and match remedy {
+      :get_second_home_approved => member.requested_home == visit.network
+      :get_travel_pass => has_days
+      :request_second_home => member.role == :child and member.second_home is none
+      :declare_move => @may_move(visit.date)
+      :check_in_at_home => true
+      :accept_invitation | :ask_for_invitation | :get_own_plan => false
+    }
+  }
+
+  if @is_full() { return remedy == :get_own_plan and then is none }
+
+  can_join = remedy == :ask_for_invitation
+    or (remedy == :accept_invitation and @obstacle_to_joining(visit.member, visit.date) is none)
+  can_join and match then {
+    none => visit.network == @home
+      or @is_tied(visit.device, visit.date)
+      or @may_travel(visit.member, visit.date)
+    some(step) => step == :check_in_at_home or (step == :get_travel_pass and has_days)
+  }
 }
 
 // Returns the simplest of the steps that would get this visit admitted.

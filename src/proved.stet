@@ -1,0 +1,52 @@
+// Rules that take several calls to state. These functions exist for their claims, and the tests run
+// them too.
+import ./answers { Remedy }
+import ./household { Household, Pass, Role, Verification, Visit }
+
+// Does what a remedy says on the visit's date, which fails if the household rejects it. `role` is
+// the one that a new invitation gives.
+pub fn follow(edit plan: Household, remedy: Remedy, visit: Visit, role: Role) {
+  Visit { date, member, network, .. } = visit
+  match remedy {
+    :accept_invitation => plan.accept_invitation(member, date)
+    :ask_for_invitation => {
+      plan.invite(member, role, date)
+      plan.accept_invitation(member, date)
+    }
+    :get_own_plan => plan = Household(plan.policy, member, network)
+    :get_second_home_approved => plan.approve_second_home(member, network)
+    :get_travel_pass => plan.issue_pass(member, Pass { from: date, through: date })
+    :request_second_home => {
+      plan.request_second_home(member, network)
+      plan.approve_second_home(member, network)
+    }
+    :declare_move => plan.declare_move(network, date)
+    :check_in_at_home => _ = plan.check_in(Visit { ..visit, network: plan.home })
+  }
+}
+
+// The steps that an answer names are accepted, and then the same attempt is allowed outright.
+pub fn remedy_restores_access(take plan: Household, visit: Visit, role: Role) -> Bool {
+  claim succeeds and result
+
+  (remedy, then) = match plan.watch(visit) {
+    :allow(_) => return true
+    :verify(warned) => (warned.remedy, warned.then)
+    :refuse(refused) => (refused.remedy, refused.then)
+  }
+
+  follow(edit plan, remedy, visit, role)
+  if then is some(next) { follow(edit plan, next, visit, role) }
+  plan.watch(visit) is :allow(allowed) and allowed.basis != :verified
+}
+
+// Anyone who has ever joined can verify when they're asked to, and can then watch.
+pub fn verifying_restores_access(take plan: Household, visit: Visit) -> Bool {
+  claim succeeds and result
+
+  if plan.watch(visit) is not :verify(_) or not plan.has_ever_joined(visit.member) { return true }
+
+  Visit { date, member, device, .. } = visit
+  plan.record_verification(Verification { date, member, device })
+  plan.watch(visit) is :allow(_)
+}
