@@ -46,6 +46,7 @@ pub type Outcome =
 pub fn apply(edit plan: Household, event: Event) -> Outcome {
   claim plan.policy == (old plan).policy
 
+  // What one event does, for each of the rules that `replay` claims of a whole log.
   claim keeps_date(old plan, event, result, plan)
   claim keeps_warnings(old plan, event, result, plan)
   claim can_keep_promise(plan, event, result)
@@ -76,13 +77,12 @@ pub fn apply(edit plan: Household, event: Event) -> Outcome {
 // Applies each event in turn. Given a new household and its log, this rebuilds it.
 pub fn replay(edit plan: Household, history: [Event]) -> List<Outcome> {
   spec starts_unwarned = (old plan).warnings.is_empty()
-
   spec starts_without_travel = (old plan).passes.is_empty() and (old plan).travel_dates.is_empty()
   spec starts_with_one_home = every person: MemberId { (old plan).second_home_of(person) is none }
 
   claim result.size == history.size
 
-  // Every refusal in any history is fair, whatever order its dates come in.
+  // Every refusal comes after a standing warning and its grace, whatever order the dates come in.
   claim if starts_unwarned {
     every at in 0..history.size { follows_a_warning(history, result, at, (old plan).policy) }
   }

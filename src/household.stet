@@ -13,6 +13,7 @@ import ./rejections { Rejection }
 part household/dates
 part household/members
 part household/moves
+part household/remedies
 part household/second_homes
 part household/ties
 part household/travel

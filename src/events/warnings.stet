@@ -82,6 +82,8 @@ spec fn follows_a_warning(history: [Event], outcomes: [Outcome], at: Int, policy
     and time.days_between(warning.date, visit.date) > policy.grace_days
 }
 
+// The rest ties the log to the household, for the proof.
+
 spec fn holds(plan: Household, warning: Warning) -> Bool {
   plan.warned_on(warning.person, warning.device) == warning.date
     and plan.is_member(warning.person) == warning.is_member

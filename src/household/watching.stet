@@ -199,58 +199,3 @@ fn Household.reason(self, visit: Visit) -> Reason {
 
   if @has_pass(visit.member, visit.date) { :no_travel_days } else { :away_from_home }
 }
-
-// True if the household would accept these steps, and then admit the visit.
-pub spec fn Household.is_way_back(self, visit: Visit, remedy: Remedy, then: Remedy?) -> Bool {
-  has_days = @travel_days_left(visit.member, visit.date.year) > 0
-  if @members.get(visit.member) is some(member) {
-    return then is none and visit.network != @home and match remedy {
-      :get_second_home_approved => member.requested_home == visit.network
-      :get_travel_pass => has_days
-      :request_second_home => member.role == :child and member.second_home is none
-      :declare_move => @may_move(visit.date)
-      :check_in_at_home => true
-      :accept_invitation | :ask_for_invitation | :get_own_plan => false
-    }
-  }
-
-  if @is_full() { return remedy == :get_own_plan and then is none }
-
-  can_join = remedy == :ask_for_invitation
-    or (remedy == :accept_invitation and @obstacle_to_joining(visit.member, visit.date) is none)
-  can_join and match then {
-    none => visit.network == @home
-      or @is_tied(visit.device, visit.date)
-      or @may_travel(visit.member, visit.date)
-    some(step) => step == :check_in_at_home or (step == :get_travel_pass and has_days)
-  }
-}
-
-// Returns the simplest of the steps that would get this visit admitted.
-fn Household.remedy(self, visit: Visit) -> Remedy {
-  member = @members.get(visit.member) else {
-    if @obstacle_to_joining(visit.member, visit.date) is none { return :accept_invitation }
-    return if @is_full() { :get_own_plan } else { :ask_for_invitation }
-  }
-
-  if member.requested_home == visit.network { return :get_second_home_approved }
-  if @travel_days_left(visit.member, visit.date.year) > 0 { return :get_travel_pass }
-  if member.role == :child and member.second_home is none { return :request_second_home }
-  if member.role == :adult and @seems_to_have_moved(visit.date) and @may_move(visit.date) {
-    return :declare_move
-  }
-
-  :check_in_at_home
-}
-
-// Returns none if joining would be enough.
-fn Household.remedy_after_joining(self, visit: Visit) -> Remedy? {
-  if visit.network == @home or @is_tied(visit.device, visit.date) { return none }
-  if @may_travel(visit.member, visit.date) { return none }
-
-  if @travel_days_left(visit.member, visit.date.year) > 0 {
-    :get_travel_pass
-  } else {
-    :check_in_at_home
-  }
-}
