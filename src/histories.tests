@@ -223,6 +223,18 @@ test "a saved household reads back the same" (limits: Limits, steps: [Step; 40])
   expect json.decode_saved<Household>(json.encode(plan)) == plan
 }
 
+// `==` ignores the order of a Map, which list_devices shows.
+test "saving and reading back between events changes no outcome" (
+  limits: Limits,
+  steps: [Step; 40],
+) {
+  var kept = family(limits.policy()), restored = family(limits.policy())
+  for event in history_of(steps) {
+    restored = json.decode_saved<Household>(json.encode(restored))
+    expect events.apply(edit restored, event) == events.apply(edit kept, event)
+  }
+}
+
 test "a saved household that breaks its limits isn't read" {
   damaged = json.encode(family()).replace(`"max_members":4`, `"max_members":1`)
   expect json.decode_saved<Household>(damaged) fails json.Error { .. }

@@ -29,6 +29,29 @@ test "each event gets a line, and a blank line gets none" with scenarios {
   })
 }
 
+test "a late event's warning is dated by the latest event before it" with scenarios {
+  away = at_home.replace("elm", "inn")
+  lines = [
+    at_home.replace("01-01", "03-01").replace("tv", "phone"),
+    away.replace("01-01", "01-21"),
+    away.replace("01-01", "03-01"),
+    away.replace("01-01", "03-08"),
+    away.replace("01-01", "03-09"),
+  ]
+  why = `"reason":"away_from_home","remedy":"get_travel_pass"`
+  stdout = """
+    \{"result":"allow","basis":"home","travel_days_left":30}
+    \{"result":"verify",{why},"grace_days_left":7}
+    \{"result":"verify",{why},"grace_days_left":7}
+    \{"result":"verify",{why},"grace_days_left":0}
+    \{"result":"refuse",{why},"warned_on":"2027-03-01"}
+
+    """
+  with_tool(() => {
+    expect run_command("home", input: lines.join("\n")) == CommandResult { stdout }
+  })
+}
+
 test "a bad line stops the run, and is named" with scenarios {
   bad = each(
     at_home.replace("01-01", "02-30"),
