@@ -27,6 +27,7 @@ SPEC.md leaves these open. Each has the answer that the program gives today.
 4. I never spend a travel day without a pass for that date, or more days than a year's allowance.
 5. Nobody who has never joined our household is allowed to watch.
 6. If I do what an answer tells me to, I can watch again.
+7. If I'm told that I have some days left on a device, it isn't refused to me within them.
 
 ## Other rules
 - A tie is the device's, so any member may use a device that another member checked in.
@@ -54,6 +55,7 @@ SPEC.md leaves these open. Each has the answer that the program gives today.
 - A warning is dated by the latest watch, check-in or accepted change in the household so far, so a
   late event doesn't backdate it. An event that's late but newer than all of those looks on time.
   No answer gives more days left than `grace_days`.
+- A household that was saved without a latest date takes it from its next event.
 - A household keeps the policy that it was created with.
 - Ids and network labels can't be empty, and match only if they're spelled exactly alike. A home
   is one network label.

@@ -16,6 +16,8 @@ The first line that applies gives the answer. The first three are only for curre
 | was warned at most `grace_days` ago | `verify`, or `allow` once they've verified on that device and date |
 | was warned before that | `refuse` |
 
+A warning that a late event gives is dated by the latest event that the household has had.
+
 ## The command
     stet build
     tmp/main demo/household.json demo/events.jsonl
@@ -61,25 +63,58 @@ Start at src/household.stet. From a file in src/:
     }
 
 It has no clock and does no I/O. Save a `Household` as JSON, or rebuild it from its log with
-`events.replay`. The service signs people in, and decides who may make each change.
+`events.replay`. The service signs people in, and decides who may make each change. It also has to
+check its dates, since one that's far ahead puts off a household's new refusals until then.
 
 ## What's proved
-- In any history of events, whatever order its dates come in, nobody is refused unless they got a
-  `verify` answer earlier, dated more than `grace_days` before.
+These hold of the library, for any history of events and whatever order its dates come in.
+- Nobody is refused unless an earlier `verify` answer gave them the whole grace period, and that
+  warning hasn't been cleared since. For a member, it was about the same device. The refusal is
+  dated more than `grace_days` after the warning, and after every watch, check-in and accepted
+  change that came before it.
+- Someone who's told that they have some days left isn't refused on that device within those days,
+  counted from that attempt's date.
+- Once a warning's grace period has ended, verifying no longer helps, and the answer is `refuse`
+  unless a home, a tie or a travel day applies.
 - A member spends at most one travel day on a date, however many devices they use. They spend it
-  only by watching under a pass for that date, and never spend more than the year's allowance.
+  only by watching under a pass that was issued to them for that date, and never spend more than
+  the year's allowance. A member's pass is accepted just if its length is within the policy's, is
+  never taken away, and lets them watch while they have a day to pay with.
 - A member is always allowed at the main home and at their approved second home, and that spends
-  nobody's travel days.
-- Nobody who has never joined is allowed, and after the owner, the only way to join is to accept an
-  unexpired invitation.
-- A household keeps its owner and its limit on members, only a child has a second home, a move too
-  soon after the last is rejected, and a rejected change does nothing.
+  nobody's travel days. A second home counts from its approval until it's replaced or dropped or
+  the child leaves, and at no other time.
+- A device is tied only when a member checks in or watches on it at one of their homes, and then
+  until `tie_days` after that date. `list_devices` gives exactly the tied devices.
+- The steps that an answer names are accepted, and the same attempt is then allowed, if they're
+  taken on its date with nothing in between. Anyone who has ever joined can verify when they're
+  asked to, and can then watch.
+- Nobody who has never joined is allowed. After the owner, the only way to join is to accept an
+  invitation that was sent and hasn't expired, and the only way out is to be removed.
+- A household keeps its owner and its limit on members, and only a child has a second home. Only a
+  move changes the main home, and one too soon after the last is rejected. A rejected change does
+  nothing.
+
+The proofs stop at the dates that the library is given. They can't show that a warning was seen, or
+that its date was the real one: if a late event is the newest that the household has had, its
+warning is backdated, and an attempt that's dated too far ahead can itself be refused. Where they
+speak of earlier events, they start from a new household. A saved one is trusted to be what was
+saved, apart from the checks below.
 
 ## What's only tested
-- That following a remedy restores access, on generated histories. Which remedy and reason are
-  named is tested by examples.
-- When a tie runs out, when a warning is cleared, that a member is warned about each device, and
-  that a refusal does come once grace has ended. These are compared with a plain model.
-- The limit on a pass's length, saving a household, and the command's input and output.
+A plain model in src/model.tests works out every outcome of generated histories by itself, which
+reach every basis, reason, remedy and rejection. That and the examples are all that check:
+- That the remedy named is the simplest, in NOTES.md's order, and which reason a member is given.
+- That a warning isn't dated later than it should be or cleared too soon, and that the days left
+  aren't too few.
+- That a verification counts only for its own viewer, device and date.
+- Which rejection is named, and when a removal or the withdrawal of a request is accepted.
+- The order of `list_devices`.
+
+Saving a household, and the command's input and output, have tests of their own.
+
+## What's checked as it runs
+Ids, dates and the policy are checked as they're read. So is a saved household: that it has its
+owner, keeps its limits on members and travel days, gives only children second homes, and has
+verifications only for people who have joined.
 
 NOTES.md has the open questions and the smaller rules.
