@@ -103,21 +103,31 @@ pub fn replay(edit plan: Household, history: [Event]) -> List<Outcome> {
   var outcomes = List<Outcome>()
   for done, event in history {
     invariant outcomes.size == done and plan.policy == (old plan).policy
+
+    // Each rule has an invariant that ties the household to the log, and one for the claim so far.
     invariant has_reached_all(plan, history, outcomes)
     invariant if starts_unwarned { has_logged_warnings(plan, history, outcomes) }
+
+    // So far, refusals have followed warnings.
     invariant if starts_unwarned {
       every at in 0..done { follows_a_warning(history, outcomes, at, plan.policy) }
     }
 
     invariant every at in 0..done { can_keep_promise(plan, history[at], outcomes[at]) }
+
+    // So far, promises have been kept.
     invariant every at in 0..done { breaks_no_promise(history, outcomes, at) }
 
     invariant if starts_with_one_home { has_logged_approvals(plan, history, outcomes) }
+
+    // So far, second homes have followed approvals.
     invariant if starts_with_one_home {
       every at in 0..done { follows_approvals(history, outcomes, at) }
     }
 
     invariant if starts_without_travel { has_logged_passes(plan, history, outcomes) }
+
+    // So far, travel days have followed passes.
     invariant if starts_without_travel {
       every at in 0..done { follows_a_pass(history, outcomes, at) }
     }
