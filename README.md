@@ -84,10 +84,10 @@ These hold of the library, for any history of events and whatever order its date
   nobody's travel days. A second home counts from its approval until it's replaced or dropped or
   the child leaves, and at no other time.
 - A device is tied only when a member checks in or watches on it at one of their homes, and then
-  until `tie_days` after that date. `list_devices` gives exactly the tied devices.
+  until `tie_days` after that date. `tied_devices` lists just those that are tied.
 - The steps that an answer names are accepted, and the same attempt is then allowed, if they're
   taken on its date with nothing in between. Anyone who has ever joined can verify when they're
-  asked to, and can then watch.
+  asked to, and can then watch. That counts only for the same viewer, device and date.
 - Nobody who has never joined is allowed. After the owner, the only way to join is to accept an
   invitation that was sent and hasn't expired, and the only way out is to be removed.
 - A household keeps its owner and its limit on members, and only a child has a second home. Only a
@@ -106,7 +106,7 @@ reach every basis, reason, remedy and rejection. That and the examples are all t
 - That the remedy named is the simplest, in NOTES.md's order, and which reason a member is given.
 - That a warning isn't dated later than it should be or cleared too soon, and that the days left
   aren't too few.
-- That a verification counts only for its own viewer, device and date.
+- That `events.apply` hands an invitation, a move, a verification or a listing to the right call.
 - Which rejection is named, and when a removal or the withdrawal of a request is accepted.
 - The order of `list_devices`.
 

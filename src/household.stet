@@ -130,6 +130,7 @@ pub fn Household.new(policy: Policy, owner: MemberId, home: Network) -> Househol
     and result.passes.is_empty()
     and result.travel_dates.is_empty()
     and result.warnings.is_empty()
+    and result.verifications.is_empty()
 
   var members = Map<MemberId, Member>()
   members[owner] = Member { role: :adult }

@@ -3,6 +3,10 @@ part of household
 
 pub data Verification { date: Date, member: MemberId, device: DeviceId }
 
+pub spec fn Household.has_verified(self, visit: Visit) -> Bool {
+  @verifications.has(Verification { date: visit.date, member: visit.member, device: visit.device })
+}
+
 // Records that the viewer passed the service's check, which lets them watch on that device for
 // that date. It doesn't extend the grace period. A removed member may use their grace period in
 // this way too, but a stranger may not.
@@ -13,6 +17,16 @@ pub fn Household.record_verification(edit self, verification: Verification) {
 
   claim succeeds == (is_in_grace and (old self).has_ever_joined(verification.member))
   claim if succeeds { @has_reached(verification.date) }
+  claim identical(self, Household {
+    ..old self,
+    verifications: @verifications,
+    latest_date: @latest_date,
+  })
+
+  claim every other: Verification {
+    @verifications.has(other)
+      == ((old @verifications).has(other) or (succeeds and other == verification))
+  }
 
   if not @has_ever_joined(verification.member) { fail Rejection.not_a_member }
 

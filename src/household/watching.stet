@@ -73,6 +73,14 @@ pub fn Household.watch(edit self, visit: Visit) -> Answer {
         or (basis is some(:home | :second_home) and @would_tie(visit, device, date)))
   }
 
+  // A verification counts for its own viewer, device and date. Someone who's asked for one stands
+  // warned, and isn't asked again once they've passed it.
+  claim if basis == :verified { @has_verified(visit) }
+  claim if result is :verify(_) {
+    @warned_on(visit.member, visit.device) is not none
+      and ((old self).warned_on(visit.member, visit.device) is none or not @has_verified(visit))
+  }
+
   // Verifying is no use once the grace period has ended, and it's all that lets in a former member.
   claim if basis is not none and not @is_member(visit.member) { basis == :verified }
   claim if (old self).warned_on(visit.member, visit.device) is some(date)
@@ -145,7 +153,9 @@ fn Household.challenge(edit self, visit: Visit) -> Answer {
         refused.warned_on == date and time.days_between(date, visit.date) > @policy.grace_days
       :verify(warned) => 0 <= warned.grace_days_left <= @policy.grace_days
         and time.days_between(date, visit.date) + warned.grace_days_left <= @policy.grace_days
-      :allow(_) => time.days_between(date, visit.date) <= @policy.grace_days
+        and not @has_verified(visit)
+      :allow(_) =>
+        @has_verified(visit) and time.days_between(date, visit.date) <= @policy.grace_days
     }
   } else {
     result is :verify(warned)
