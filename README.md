@@ -46,12 +46,13 @@ A change that breaks a rule prints `{"result":"rejected","reason":…}`, and the
 input stops it with exit code 1, and a wrong argument or an unreadable file with 2.
 
 ## The library
-Start at src/household.stet. From a file in src/:
+Start at src/household.stet. To use it in another project, run `stet add DIR family/household`
+there, where DIR is this project's src folder.
 
     import time { Date }
-    import ./answers { Answer }
-    import ./household { Household, Visit }
-    import ./policy { Policy }
+    import family/household { Household, Visit }
+    import family/household/answers { Answer }
+    import family/household/policy { Policy }
 
     pub fn weekend_at_dads(policy: Policy, date: Date) -> Answer {
       var plan = Household(policy, "ann", "elm")

@@ -1,4 +1,7 @@
 // What the library says about an attempt to watch.
+
+pub module
+
 import json { Json }
 import time { Date }
 

@@ -1,4 +1,7 @@
 // A household's calls as data, for a service that queues or logs them.
+
+pub module
+
 import json { Json }
 import time { Date }
 import ./answers { Allowed, Answer }

@@ -3,6 +3,9 @@
 // It has no clock. Each call is judged by the date that it's given, and dates needn't come in
 // order. A warning is never dated before an event that came ahead of it, so a late event can't
 // start a grace period that the household knows is already partly over.
+
+pub module
+
 import json { Json }
 import time { Date, Year }
 import ./answers { Allowed, Answer, Basis, Reason, Refused, Remedy, Warned }

@@ -1,3 +1,5 @@
+pub module
+
 import json { Json }
 
 pub type AtLeastOne = Int where it >= 1

@@ -1,4 +1,7 @@
 // Why a change to a household wasn't made. A rejected change leaves the household as it was.
+
+pub module
+
 pub type Rejection =
   | already_a_member
   | household_full

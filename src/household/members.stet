@@ -16,7 +16,7 @@ pub fn Household.has_ever_joined(self, person: MemberId) -> Bool {
 fn Household.is_full(self) -> Bool { @members.size >= @policy.max_members }
 
 // A new invitation replaces the person's last one. It doesn't hold a place for them.
-pub fn Household.invite(edit self, person: MemberId, role: Role, date: Date) {
+pub fn Household.invite(edit self, person: MemberId, role: Role, date: Date) fails Rejection {
   claim fails == (@is_member(person) or @is_full())
   claim if succeeds {
     @has_reached(date) and @invitations.get(person) == Invitation { role, sent_on: date }
@@ -42,7 +42,7 @@ fn Household.obstacle_to_joining(self, person: MemberId, date: Date) -> Rejectio
   if age > @policy.invitation_days { :invitation_expired } else { none }
 }
 
-pub fn Household.accept_invitation(edit self, person: MemberId, date: Date) {
+pub fn Household.accept_invitation(edit self, person: MemberId, date: Date) fails Rejection {
   // Only someone with an unexpired invitation joins, in the role that it gave, and it's used up.
   claim if succeeds {
     (old @invitations).get(person) is some(invitation)
@@ -68,7 +68,7 @@ pub fn Household.accept_invitation(edit self, person: MemberId, date: Date) {
 }
 
 // Removes a member, or withdraws an invitation.
-pub fn Household.remove_member(edit self, person: MemberId) {
+pub fn Household.remove_member(edit self, person: MemberId) fails Rejection {
   claim if succeeds { not @is_member(person) and not @invitations.has(person) }
   claim every other: MemberId {
     other == person or @members.get(other) == (old @members).get(other)

@@ -2,7 +2,7 @@
 part of household
 
 // Devices that are tied to the old home keep their tie days, so nobody is cut off while packing.
-pub fn Household.declare_move(edit self, network: Network, date: Date) {
+pub fn Household.declare_move(edit self, network: Network, date: Date) fails Rejection {
   claim if succeeds {
     identical(self, Household {
       ..old self,

@@ -6,7 +6,7 @@ pub spec fn Household.second_home_of(self, person: MemberId) -> Network? {
 }
 
 // A new request replaces the last one. An approved home stays in force while the request waits.
-pub fn Household.request_second_home(edit self, child: MemberId, network: Network) {
+pub fn Household.request_second_home(edit self, child: MemberId, network: Network) fails Rejection {
   claim succeeds
     == ((old @members).get(child) is some(member)
       and member.role == :child
@@ -24,7 +24,7 @@ pub fn Household.request_second_home(edit self, child: MemberId, network: Networ
 }
 
 // This names the network, so that a request which changed during its review isn't approved unseen.
-pub fn Household.approve_second_home(edit self, child: MemberId, network: Network) {
+pub fn Household.approve_second_home(edit self, child: MemberId, network: Network) fails Rejection {
   claim succeeds == ((old @members).get(child) is some(member) and member.requested_home == network)
   claim every person: MemberId {
     if succeeds and person == child {
@@ -42,7 +42,7 @@ pub fn Household.approve_second_home(edit self, child: MemberId, network: Networ
 }
 
 // Declines a request, or ends an approved home. Devices that are tied there keep their tie days.
-pub fn Household.drop_second_home(edit self, child: MemberId, network: Network) {
+pub fn Household.drop_second_home(edit self, child: MemberId, network: Network) fails Rejection {
   claim every person: MemberId {
     if person == child and (old self).second_home_of(child) == network {
       succeeds and @second_home_of(person) is none

@@ -10,7 +10,7 @@ pub spec fn Household.holds_pass(self, member: MemberId, date: Date) -> Bool {
 }
 
 // A pass costs nothing by itself. Only the dates on which it's needed are spent.
-pub fn Household.issue_pass(edit self, member: MemberId, pass: Pass) {
+pub fn Household.issue_pass(edit self, member: MemberId, pass: Pass) fails Rejection {
   claim succeeds
     == (@is_member(member)
       and 0 <= time.days_between(pass.from, pass.through) < @policy.max_pass_days)

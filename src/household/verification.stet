@@ -10,7 +10,7 @@ pub spec fn Household.has_verified(self, visit: Visit) -> Bool {
 // Records that the viewer passed the service's check, which lets them watch on that device for
 // that date. It doesn't extend the grace period. A removed member may use their grace period in
 // this way too, but a stranger may not.
-pub fn Household.record_verification(edit self, verification: Verification) {
+pub fn Household.record_verification(edit self, verification: Verification) fails Rejection {
   // Verifying is open for the whole grace period to anyone who has ever joined.
   spec is_in_grace = (old self).warned_on(verification.member, verification.device) is some(date)
     and time.days_between(date, verification.date) <= (old @policy).grace_days
