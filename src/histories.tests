@@ -1,12 +1,12 @@
 // Generated histories of a small family, checked against a model of the rules.
 import json
 import random
-import time
+import time { Date }
 import ./answers { Basis, Reason, Remedy }
 import ./events {
   Event, Invite, IssuePass, MemberOnDate, Move, OnDate, OneMember, Outcome, SecondHome,
 }
-import ./fixtures { day, family, remedy_in }
+import ./fixtures { day, family, remedy_in, visit }
 import ./household { Household, Role, Verification, Visit }
 import ./model { Model }
 import ./names { DeviceId, MemberId, Network }
@@ -243,4 +243,31 @@ test "a saved household that breaks its limits isn't read" {
 test "a household that was saved without a latest date is still read" {
   saved = json.encode(family()).replace(`,"latest_date":"2027-01-01"`, "")
   expect json.decode_saved<Household>(saved).latest_date is none
+}
+
+// This reads the saved text, so that it also covers a field that's added later. It skips a pass's
+// dates, which say nothing of when the pass was issued.
+fn event_dates_in(saved: Str) -> List<Date> {
+  without_passes = saved.replace(`"from":"`, `"pass `).replace(`"through":"`, `"pass `)
+  without_passes.split('"').filter_map(text => Date.parse(text))
+}
+
+test "a late warning is dated by the newest event that a saved household shows" (
+  limits: Limits,
+  steps: [Step; 40],
+  has_latest_date: Bool,
+) {
+  var plan = family(limits.policy())
+  for event in history_of(steps) {
+    _ = events.apply(edit plan, event)
+    var saved = json.encode(plan)
+    if not has_latest_date {
+      saved = saved.replace(`,"latest_date":` + json.encode(plan.latest_date), "")
+    }
+
+    late = visit(-100, "zed", "tv", "inn")
+    var restored = json.decode_saved<Household>(saved)
+    expect restored.watch(late) is :verify(_)
+    expect restored.warned_on("zed", "tv") == (event_dates_in(saved) + [late.date]).max()
+  }
 }
