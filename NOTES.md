@@ -55,7 +55,8 @@ SPEC.md leaves these open. Each has the answer that the program gives today.
 - A warning is dated by the latest watch, check-in or accepted change in the household so far, so a
   late event doesn't backdate it. An event that's late but newer than all of those looks on time.
   No answer gives more days left than `grace_days`.
-- A household that was saved without a latest date takes it from its next event.
+- A household that was saved without a latest date takes the newest date in its records, apart from
+  its passes.
 - A household keeps the policy that it was created with.
 - Ids and network labels can't be empty, and match only if they're spelled exactly alike. A home
   is one network label.

@@ -160,7 +160,7 @@ fn Household.challenge(edit self, visit: Visit) -> Answer {
   } else {
     result is :verify(warned)
       and warned.grace_days_left == @policy.grace_days
-      and @warnings.get(@addressee(visit.member, visit.device)) == @today(visit.date)
+      and @warnings.get(@addressee(visit.member, visit.device)) == (old self).today(visit.date)
   }
 
   reason = @reason(visit)
