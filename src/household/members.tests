@@ -24,6 +24,14 @@ test "an invitation expires, and can be withdrawn" {
   expect plan.accept_invitation("cy", day(15)) fails :no_invitation
 }
 
+test "an old invitation that arrives late doesn't replace a newer one" {
+  var plan = family()
+  plan.invite("ben", :child, day(20))
+  plan.invite("ben", :adult, day(0)) catch _ {}
+  plan.accept_invitation("ben", day(20))
+  expect plan.members["ben"].role == :child
+}
+
 test "the last place goes to whoever accepts first" {
   var plan = family()
   plan.invite("di", :adult, day(0))
