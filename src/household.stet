@@ -109,11 +109,19 @@ pub type Household {
     }
   }
 
-  // The only invitations are those that were sent, and the only way out is to be removed.
+  // The only invitations are those that were sent.
   claim every pub method except [invite] {
     every person, invitation in @invitations { (old @invitations).get(person) == invitation }
   }
 
+  // Nothing cuts an invitation short, until it's accepted or withdrawn.
+  claim every pub method except [accept_invitation, remove_member] {
+    every person, invitation in old @invitations {
+      @invitations.get(person) is some(now) and now.sent_on >= invitation.sent_on
+    }
+  }
+
+  // The only way out is to be removed.
   claim every pub method except [remove_member] {
     every person, member in old @members {
       @members.get(person) is some(now) and now.role == member.role

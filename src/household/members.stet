@@ -55,6 +55,18 @@ pub fn Household.accept_invitation(edit self, person: MemberId, date: Date) fail
     @is_member(other) == ((old self).is_member(other) or (succeeds and other == person))
   }
 
+  // An invitation is good for all of its days, while there's a place.
+  claim if (old @invitations).get(person) is some(invitation)
+      and time.days_between(invitation.sent_on, date) <= @policy.invitation_days
+      and not (old self).is_member(person)
+      and (old @members).size < @policy.max_members {
+    succeeds
+  }
+
+  claim every other: MemberId {
+    other == person or @invitations.get(other) == (old @invitations).get(other)
+  }
+
   claim succeeds == ((old self).obstacle_to_joining(person, date) is none)
   claim identical(@former_members, old @former_members)
   claim if succeeds { not (old self).is_member(person) and @has_reached(date) }
@@ -72,6 +84,10 @@ pub fn Household.remove_member(edit self, person: MemberId) fails Rejection {
   claim if succeeds { not @is_member(person) and not @invitations.has(person) }
   claim every other: MemberId {
     other == person or @members.get(other) == (old @members).get(other)
+  }
+
+  claim every other: MemberId {
+    other == person or @invitations.get(other) == (old @invitations).get(other)
   }
 
   claim every other: MemberId { @has_ever_joined(other) == (old self).has_ever_joined(other) }
