@@ -42,6 +42,7 @@ SPEC.md leaves these open. Each has the answer that the program gives today.
 - The allowance is for each member and calendar year. It doesn't carry over, and leaving and
   rejoining doesn't refill it. A pass can't be canceled, but costs nothing unless it's used.
 - An invitation doesn't hold a place. Removing someone who's only invited withdraws the invitation.
+- An invitation replaces that person's last one, but is rejected if that one has a later date.
 - Each child has at most one second home, which ends with their membership.
 - After a move, or the end of a second home, devices that are tied there keep their tie days.
 - A member's remedy is the first of these that applies: get the waiting request for this network

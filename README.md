@@ -90,7 +90,8 @@ These hold of the library, for any history of events and whatever order its date
   taken on its date with nothing in between. Anyone who has ever joined can verify when they're
   asked to, and can then watch. That counts only for the same viewer, device and date.
 - Nobody who has never joined is allowed. After the owner, the only way to join is to accept an
-  invitation that was sent and hasn't expired, and the only way out is to be removed.
+  invitation that was sent and hasn't expired, and the only way out is to be removed. Until it's
+  withdrawn, an invitation can be accepted on any of its days, if there's a place.
 - A household keeps its owner and its limit on members, and only a child has a second home. Only a
   move changes the main home, and one too soon after the last is rejected. A rejected change does
   nothing.

@@ -61,6 +61,11 @@ fn Model.is_full(self) -> Bool { @members.size == @policy.max_members }
 fn Model.invite(edit self, invite: Invite) {
   if @members.has(invite.member) { fail Rejection.already_a_member }
   if @is_full() { fail Rejection.household_full }
+  if @invitations.any(
+    sent => sent.member == invite.member and not is_within(0, invite.date, sent.date)
+  ) {
+    fail Rejection.has_newer_invitation
+  }
 
   @invitations.retain(sent => sent.member != invite.member)
   @invitations.push(invite)

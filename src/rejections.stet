@@ -5,6 +5,7 @@ pub module
 pub type Rejection =
   | already_a_member
   | household_full
+  | has_newer_invitation
   | no_invitation
   | invitation_expired
   | not_a_member

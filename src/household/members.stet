@@ -15,9 +15,11 @@ pub fn Household.has_ever_joined(self, person: MemberId) -> Bool {
 
 fn Household.is_full(self) -> Bool { @members.size >= @policy.max_members }
 
-// A new invitation replaces the person's last one. It doesn't hold a place for them.
+// An invitation replaces the person's last one, unless that's newer. It doesn't hold a place.
 pub fn Household.invite(edit self, person: MemberId, role: Role, date: Date) fails Rejection {
-  claim fails == (@is_member(person) or @is_full())
+  spec is_late = (old @invitations).get(person) is some(last) and last.sent_on > date
+
+  claim fails == (@is_member(person) or @is_full() or is_late)
   claim if succeeds {
     @has_reached(date) and @invitations.get(person) == Invitation { role, sent_on: date }
   }
@@ -28,6 +30,9 @@ pub fn Household.invite(edit self, person: MemberId, role: Role, date: Date) fai
 
   if @is_member(person) { fail Rejection.already_a_member }
   if @is_full() { fail Rejection.household_full }
+  if @invitations.get(person) is some(last) and last.sent_on > date {
+    fail Rejection.has_newer_invitation
+  }
 
   @note_date(date)
   @invitations[person] = Invitation { role, sent_on: date }

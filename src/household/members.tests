@@ -27,7 +27,7 @@ test "an invitation expires, and can be withdrawn" {
 test "an old invitation that arrives late doesn't replace a newer one" {
   var plan = family()
   plan.invite("ben", :child, day(20))
-  plan.invite("ben", :adult, day(0)) catch _ {}
+  expect plan.invite("ben", :adult, day(0)) fails :has_newer_invitation
   plan.accept_invitation("ben", day(20))
   expect plan.members["ben"].role == :child
 }
