@@ -58,3 +58,19 @@ test "a request is for a child, and for a network that isn't their home yet" {
   expect plan.request_second_home("kit", "oak") fails :already_a_home
   expect plan.drop_second_home("kit", "ash") fails :not_requested
 }
+
+test "a request for the home that the family has since moved to doesn't cost a child their other" {
+  var plan = family_in_two_homes()
+  plan.request_second_home("kit", "ash")
+  plan.declare_move("ash", day(0))
+  expect plan.approve_second_home("kit", "ash") fails :already_a_home
+  expect plan.watch(visit(0, "kit", "tv", "oak")) is :allow(Allowed { basis: :second_home, .. })
+}
+
+test "a child whose second home has become the main one is told to request another" {
+  var plan = family(Policy { ..usual_policy, travel_days_per_year: 0 })
+  plan.request_second_home("kit", "oak")
+  plan.approve_second_home("kit", "oak")
+  plan.declare_move("oak", day(0))
+  expect remedy_in(plan.watch(visit(0, "kit", "tv", "elm"))) == :request_second_home
+}
