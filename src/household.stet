@@ -57,6 +57,13 @@ pub type Household {
     every person: MemberId { @second_home_of(person) == (old self).second_home_of(person) }
   }
 
+  // Only a move can make a child's two homes the same.
+  claim every pub method except [declare_move] {
+    every person: MemberId {
+      if @second_home_of(person) == @home { (old self).second_home_of(person) == @home }
+    }
+  }
+
   // The only passes are those that were issued, and none is taken away.
   claim every pub method except [issue_pass] { identical(@passes, old @passes) }
 

@@ -29,6 +29,11 @@ pub spec fn Household.is_way_back(self, visit: Visit, remedy: Remedy, then: Reme
 
 // Returns the simplest of the steps that would get this visit admitted.
 fn Household.remedy(self, visit: Visit) -> Remedy {
+  // A child isn't told to bring a device home until they have two different homes.
+  claim if result == :check_in_at_home and @members.get(visit.member)?.role == :child {
+    @second_home_of(visit.member) is some(other) and other != @home
+  }
+
   member = @members.get(visit.member) else {
     if @obstacle_to_joining(visit.member, visit.date) is none { return :accept_invitation }
     return if @is_full() { :get_own_plan } else { :ask_for_invitation }
