@@ -44,6 +44,8 @@ SPEC.md leaves these open. Each has the answer that the program gives today.
 - An invitation doesn't hold a place. Removing someone who's only invited withdraws the invitation.
 - An invitation replaces that person's last one, but is rejected if that one has a later date.
 - Each child has at most one second home, which ends with their membership.
+- If the family moves into a child's second home, it stays approved, but the child counts as having
+  none for as long as it's the main one. A waiting request for the main home can't be approved.
 - After a move, or the end of a second home, devices that are tied there keep their tie days.
 - A member's remedy is the first of these that applies: get the waiting request for this network
   approved; get a travel pass, if days are left; request a second home, for a child who has none;

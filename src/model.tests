@@ -127,6 +127,7 @@ fn Model.request(edit self, home: SecondHome) {
 fn Model.approve(edit self, home: SecondHome) {
   if not @members.has(home.member) { fail Rejection.not_a_member }
   if not @requests.has(home) { fail Rejection.not_requested }
+  if home.network == @home { fail Rejection.already_a_home }
 
   @requests.retain(other => other != home)
   @second_homes.retain(other => other.member != home.member)
@@ -222,6 +223,7 @@ fn Model.basis(self, visit: Visit) -> Basis? {
 fn Model.remedy(self, visit: Visit) -> Remedy {
   Visit { date, member, network, .. } = visit
   is_child = @children.has(member)
+  has_one_home = @second_homes.all(home => home.member != member or home.network == @home)
   is_home_unused = not @main_home_dates.is_empty()
     and not @main_home_dates.any(used => is_within(@policy.tie_days, used, date))
 
@@ -229,7 +231,7 @@ fn Model.remedy(self, visit: Visit) -> Remedy {
     [
       (:get_second_home_approved, @requests.has(SecondHome { member, network })),
       (:get_travel_pass, @days_left(visit) > 0),
-      (:request_second_home, is_child and @second_homes.all(home => home.member != member)),
+      (:request_second_home, is_child and has_one_home),
       (:declare_move, not is_child and is_home_unused and not @has_moved_lately(date)),
       (:check_in_at_home, true),
     ]

@@ -8,7 +8,7 @@ pub spec fn Household.is_way_back(self, visit: Visit, remedy: Remedy, then: Reme
     return then is none and visit.network != @home and match remedy {
       :get_second_home_approved => member.requested_home == visit.network
       :get_travel_pass => has_days
-      :request_second_home => member.role == :child and member.second_home is none
+      :request_second_home => member.role == :child and not @has_two_homes(member)
       :declare_move => @may_move(visit.date)
       :check_in_at_home => true
       :accept_invitation | :ask_for_invitation | :get_own_plan => false
@@ -41,7 +41,7 @@ fn Household.remedy(self, visit: Visit) -> Remedy {
 
   if member.requested_home == visit.network { return :get_second_home_approved }
   if @travel_days_left(visit.member, visit.date.year) > 0 { return :get_travel_pass }
-  if member.role == :child and member.second_home is none { return :request_second_home }
+  if member.role == :child and not @has_two_homes(member) { return :request_second_home }
   if member.role == :adult and @seems_to_have_moved(visit.date) and @may_move(visit.date) {
     return :declare_move
   }

@@ -5,6 +5,11 @@ pub spec fn Household.second_home_of(self, person: MemberId) -> Network? {
   if @members.get(person) is some(member) { member.second_home } else { none }
 }
 
+// A second home that the family has moved into doesn't count.
+fn Household.has_two_homes(self, member: Member) -> Bool {
+  member.second_home is some(other) and other != @home
+}
+
 // A new request replaces the last one. An approved home stays in force while the request waits.
 pub fn Household.request_second_home(edit self, child: MemberId, network: Network) fails Rejection {
   claim succeeds
@@ -25,7 +30,10 @@ pub fn Household.request_second_home(edit self, child: MemberId, network: Networ
 
 // This names the network, so that a request which changed during its review isn't approved unseen.
 pub fn Household.approve_second_home(edit self, child: MemberId, network: Network) fails Rejection {
-  claim succeeds == ((old @members).get(child) is some(member) and member.requested_home == network)
+  claim succeeds
+    == ((old @members).get(child) is some(member)
+      and member.requested_home == network
+      and network != @home)
   claim every person: MemberId {
     if succeeds and person == child {
       @second_home_of(person) == network
@@ -36,6 +44,7 @@ pub fn Household.approve_second_home(edit self, child: MemberId, network: Networ
 
   edit member = @members.get(child) else fail Rejection.not_a_member
   if member.requested_home != network { fail Rejection.not_requested }
+  if network == @home { fail Rejection.already_a_home }  // The family has moved there since.
 
   member.second_home = network
   member.requested_home = none
