@@ -1,4 +1,4 @@
-import ../fixtures { day, family, join, remedy_in, visit }
+import ../fixtures { day, family, join, remedy_in, usual_policy, visit }
 
 test "an invitation lets someone watch once it's accepted" {
   var plan = family()
@@ -70,6 +70,19 @@ test "someone who would join away from home is told the second step too" {
   expect plan.watch(visit(0, "ben", "tv", "oak")) is :verify(warned)
     and warned.remedy == :ask_for_invitation
     and warned.then == :get_travel_pass
+}
+
+test "with no travel days, the second step suits the role in the invitation" {
+  var plan = family(Policy { ..usual_policy, travel_days_per_year: 0 })
+  expect plan.check_in(visit(0, "ann", "phone", "elm"))
+  plan.invite("ben", :child, day(31))
+  plan.invite("cy", :adult, day(31))
+  expect plan.watch(visit(31, "ben", "tv", "oak"))
+    is :verify(Warned { then: some(:request_second_home), .. })
+  expect plan.watch(visit(31, "cy", "tv", "fir"))
+    is :verify(Warned { then: some(:declare_move), .. })
+  expect plan.watch(visit(31, "zed", "tv", "fir"))
+    is :verify(Warned { then: some(:check_in_at_home), .. })
 }
 
 test "rejoining doesn't bring back a warning from an earlier membership" {
