@@ -2,7 +2,7 @@
 import json
 import random
 import time { Date }
-import ./answers { Basis, Reason, Remedy }
+import ./answers { Basis, Reason, Refused, Remedy, Warned }
 import ./events {
   Event, Invite, IssuePass, MemberOnDate, Move, OnDate, OneMember, Outcome, SecondHome,
 }
@@ -214,6 +214,32 @@ test "every remedy restores access, and a member can verify when asked" (
         and remedy_in(answer) == :get_own_plan {
       expect plan.invite(visit.member, :adult, visit.date) fails :household_full
     }
+  }
+}
+
+test "the second step is the remedy that's named once the invitation is accepted" (
+  limits: Limits,
+  steps: [Step; 40],
+  role: Role,
+) {
+  var plan = family(limits.policy())
+  for event in history_of(steps) {
+    if event is :watch(attempt) {
+      var trial = copy plan
+      _ = events.apply(edit trial, :invite(Invite {
+        date: attempt.date,
+        member: attempt.member,
+        role,
+      }))
+
+      if trial.watch(attempt) is :verify(Warned { remedy: :accept_invitation, then, .. })
+          | :refuse(Refused { remedy: :accept_invitation, then, .. }) {
+        trial.accept_invitation(attempt.member, attempt.date)
+        expect then == remedy_in(trial.watch(attempt))
+      }
+    }
+
+    _ = events.apply(edit plan, event)
   }
 }
 
