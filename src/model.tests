@@ -249,6 +249,15 @@ fn Model.remedy(self, visit: Visit) -> Remedy {
 fn Model.second_step(self, visit: Visit) -> Remedy? {
   if @members.has(visit.member) or @is_full() or @basis(visit) is not none { return none }
 
+  if @is_invited(visit.member, visit.date) {
+    var joined = copy self
+    joined.accept(MemberOnDate { date: visit.date, member: visit.member }) catch _ {
+      panic("they're invited, and there's a place")
+    }
+
+    return joined.remedy(visit)
+  }
+
   if @days_left(visit) > 0 { :get_travel_pass } else { :check_in_at_home }
 }
 

@@ -23,7 +23,13 @@ pub spec fn Household.is_way_back(self, visit: Visit, remedy: Remedy, then: Reme
     none => visit.network == @home
       or @is_tied(visit.device, visit.date)
       or @may_travel(visit.member, visit.date)
-    some(step) => step == :check_in_at_home or (step == :get_travel_pass and has_days)
+    some(:check_in_at_home) => true
+    some(:get_travel_pass) => has_days
+    some(:request_second_home) => remedy == :accept_invitation
+      and @invitations.get(visit.member)?.role == :child
+      and visit.network != @home
+    some(:declare_move) => visit.network != @home and @may_move(visit.date)
+    some(_) => false
   }
 }
 
@@ -34,11 +40,14 @@ fn Household.remedy(self, visit: Visit) -> Remedy {
     @second_home_of(visit.member) is some(other) and other != @home
   }
 
-  member = @members.get(visit.member) else {
-    if @obstacle_to_joining(visit.member, visit.date) is none { return :accept_invitation }
-    return if @is_full() { :get_own_plan } else { :ask_for_invitation }
-  }
+  if @members.get(visit.member) is some(member) { return @remedy_for(member, visit) }
+  if @obstacle_to_joining(visit.member, visit.date) is none { return :accept_invitation }
 
+  if @is_full() { :get_own_plan } else { :ask_for_invitation }
+}
+
+// The viewer is this member, or is about to be.
+fn Household.remedy_for(self, member: Member, visit: Visit) -> Remedy {
   if member.requested_home == visit.network { return :get_second_home_approved }
   if @travel_days_left(visit.member, visit.date.year) > 0 { return :get_travel_pass }
   if member.role == :child and not @has_two_homes(member) { return :request_second_home }
@@ -54,6 +63,11 @@ fn Household.remedy_after_joining(self, visit: Visit) -> Remedy? {
   if visit.network == @home or @is_tied(visit.device, visit.date) { return none }
   if @may_travel(visit.member, visit.date) { return none }
 
+  if @obstacle_to_joining(visit.member, visit.date) is none {
+    return @remedy_for(Member { role: @invitations[visit.member].role }, visit)
+  }
+
+  // Their role isn't known yet, so the step has to suit either one.
   if @travel_days_left(visit.member, visit.date.year) > 0 {
     :get_travel_pass
   } else {
