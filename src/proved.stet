@@ -25,6 +25,22 @@ pub fn follow(edit plan: Household, remedy: Remedy, visit: Visit, role: Role) {
   }
 }
 
+fn take_way_back(edit plan: Household, visit: Visit, remedy: Remedy, then: Remedy?, role: Role) {
+  proved require plan.is_way_back(visit, remedy, then)
+
+  // The viewer ends up as a member who is at a home, on a tied device, or able to travel.
+  claim succeeds and plan.is_member(visit.member)
+  claim visit.network == plan.home
+    or plan.second_home_of(visit.member) == visit.network
+    or plan.is_tied(visit.device, visit.date)
+    or plan.has_spent(visit.member, visit.date)
+    or (plan.holds_pass(visit.member, visit.date)
+      and plan.travel_days_left(visit.member, visit.date.year) > 0)
+
+  follow(edit plan, remedy, visit, role)
+  if then is some(next) { follow(edit plan, next, visit, role) }
+}
+
 // The steps that an answer names are accepted, and then the same attempt is allowed outright.
 pub fn remedy_restores_access(take plan: Household, visit: Visit, role: Role) -> Bool {
   claim succeeds and result
@@ -35,8 +51,7 @@ pub fn remedy_restores_access(take plan: Household, visit: Visit, role: Role) ->
     :refuse(refused) => (refused.remedy, refused.then)
   }
 
-  follow(edit plan, remedy, visit, role)
-  if then is some(next) { follow(edit plan, next, visit, role) }
+  take_way_back(edit plan, visit, remedy, then, role)
   plan.watch(visit) is :allow(allowed) and allowed.basis != :verified
 }
 

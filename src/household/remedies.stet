@@ -17,8 +17,8 @@ pub spec fn Household.is_way_back(self, visit: Visit, remedy: Remedy, then: Reme
 
   if @is_full() { return remedy == :get_own_plan and then is none }
 
-  can_join = remedy == :ask_for_invitation
-    or (remedy == :accept_invitation and @obstacle_to_joining(visit.member, visit.date) is none)
+  is_invited = @obstacle_to_joining(visit.member, visit.date) is none
+  can_join = if is_invited { remedy == :accept_invitation } else { remedy == :ask_for_invitation }
   can_join and match then {
     none => visit.network == @home
       or @is_tied(visit.device, visit.date)
