@@ -6,7 +6,7 @@ import ./answers { Basis, Reason, Refused, Remedy, Warned }
 import ./events {
   Event, Invite, IssuePass, MemberOnDate, Move, OnDate, OneMember, Outcome, SecondHome,
 }
-import ./fixtures { day, family, remedy_in, visit }
+import ./fixtures { day, family, pass, remedy_in, visit }
 import ./household { Household, Role, Verification, Visit }
 import ./model { Model }
 import ./names { DeviceId, MemberId, Network }
@@ -262,7 +262,21 @@ test "saving and reading back between events changes no outcome" (
 }
 
 test "a saved household that breaks its limits isn't read" {
-  damaged = json.encode(family()).replace(`"max_members":4`, `"max_members":1`)
+  var plan = family()
+  plan.request_second_home("kit", "oak")
+  plan.issue_pass("ann", pass(0, 0))
+  expect plan.watch(visit(0, "ann", "tv", "inn")) is :allow(_)
+  expect plan.watch(visit(0, "kit", "tv", "inn")) is :verify(_)
+  plan.record_verification(Verification { date: day(0), member: "kit", device: "tv" })
+
+  (right, wrong) = each(
+    (`"max_members":4`, `"max_members":1`),
+    (`"owner":"ann"`, `"owner":"zed"`),
+    (`"travel_days_per_year":30`, `"travel_days_per_year":0`),
+    (`"role":"child"`, `"role":"adult"`),
+    (`"member":"kit"`, `"member":"zed"`),
+  )
+  damaged = json.encode(plan).replace(right, wrong)
   expect json.decode_saved<Household>(damaged) fails json.Error { .. }
 }
 

@@ -27,3 +27,11 @@ test "a move is suggested only if the home is unused and the move would be accep
   expect remedy_in(plan.watch(visit(120, "ann", "tv", "ash"))) == :check_in_at_home
   expect remedy_in(plan.watch(visit(121, "ann", "tv", "ash"))) == :declare_move
 }
+
+// NOTES.md asks the owner about this.
+test "a move that's dated far ahead takes effect at once, and blocks others until then" {
+  var plan = family()
+  plan.declare_move("fir", day(9000))
+  expect plan.home == "fir"
+  expect plan.declare_move("ash", day(each(1, 9089))) fails :moved_too_recently
+}

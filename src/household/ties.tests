@@ -21,3 +21,13 @@ test "a check-in that arrives late doesn't shorten a tie" {
   expect plan.check_in(visit(0, "ann", "phone", "elm"))
   expect plan.is_tied("phone", day(50))
 }
+
+// NOTES.md asks the owner about this.
+test "a check-in ties its device on earlier dates too, even if it's dated far ahead" {
+  var plan = family()
+  expect plan.watch(visit(0, "ann", "tv", "inn")) is :verify(_)
+  expect plan.watch(visit(8, "ann", "tv", "inn")) is :refuse(_)
+  expect plan.check_in(visit(9000, "ann", "tv", "elm"))
+  expect plan.watch(visit(9, "ann", "tv", "inn")) is :allow(Allowed { basis: :tied_device, .. })
+  expect plan.tied_devices(day(-900)) == ["tv"]
+}
