@@ -5,9 +5,24 @@ SPEC.md leaves these open. Each has the answer that the program gives today.
 
 - **Should a date far in the future be believed?** It is. With no clock, the library can't tell
   that one event is years ahead from the next being years late, and rule 1 needs it to suppose the
-  second. So after one such event, every new warning in that household is dated then, and leads to
-  no refusal before then. The service should check its dates, and can mend a household by replaying
-  its log without that event. A limit on how late an event can be would bound the cost.
+  second. So after one such event, even a stranger's, every new warning in that household is dated
+  then, and leads to no refusal before then. If it's a check-in at home, that device plays anywhere
+  until then. If it's a move, the family can't move again until then. The service should check its
+  dates, and can mend a household by replaying its log without that event. A limit on how late an
+  event can be would bound the cost.
+- **Can an attempt to watch arrive late?** It can, and if it's still the household's newest event it
+  looks on time. Its warning is then backdated, so the viewer can be told of 7 days left and be
+  refused on their next attempt, against rule 1. The service avoids that by dating each `watch` on
+  the day that it's answered. Otherwise each call would need today's date as well.
+- **Should a late event be judged by the household as it was?** It's judged by the present members,
+  homes and ties. So a late watch at a home that has since been left or dropped can spend a travel
+  day, and a device that has checked in since counts as tied, also in a listing for a past date.
+  The alternative needs a date on every change, and a history of them.
+- **How many grace periods may one person have?** Any number, and verifying lets them watch in each.
+  They get a new one by leaving or rejoining, by spending a travel day, or by using a new device id.
+  So an owner who re-adds and removes friends once in each grace period lets any number of them
+  watch anywhere all year, whatever `max_members` is. With 7 days of grace, 30 travel days cover 278
+  dates. A yearly limit on verified days would end both.
 - **Does all viewing away from home spend travel days?** No. A device that checked in at home
   recently plays anywhere for free, so a commute costs nothing. Travel days are for other devices,
   such as a hotel's TV or a phone on a long trip, and are spent only under a travel pass.
@@ -37,8 +52,8 @@ SPEC.md leaves these open. Each has the answer that the program gives today.
 - Joining or leaving clears all of a person's warnings. Withdrawing an invitation clears none.
 - A check-in away from home warns nobody and spends nothing.
 - A device with a new id gets a new grace period, so the service's ids have to be stable.
-- A removed member is warned anew, and may verify and watch during that grace period. Someone who
-  never joined can't verify.
+- A removed member is warned anew at their next attempt, however much later that is, and may verify
+  and watch during that grace period. Someone who never joined can't verify.
 - The allowance is for each member and calendar year. It doesn't carry over, and leaving and
   rejoining doesn't refill it. A pass can't be canceled, but costs nothing unless it's used.
 - An invitation doesn't hold a place. Removing someone who's only invited withdraws the invitation.
@@ -54,11 +69,10 @@ SPEC.md leaves these open. Each has the answer that the program gives today.
 - Anyone else's is to accept their invitation, to ask for one, or if the household is full, to get
   their own plan. Where joining wouldn't be enough, the answer's `then` names the second step. That's
   their remedy as a member, or if they have no invitation to give their role, a pass or a check-in.
-- Events take effect in the order that they arrive. A late one is judged by its own date, but
-  against the present members and homes.
+- Events take effect in the order that they arrive. A date says when its event happened, so a move
+  can't be scheduled by dating it ahead. An acceptance that's dated before its invitation counts.
 - A warning is dated by the latest watch, check-in or accepted change in the household so far, so a
-  late event doesn't backdate it. An event that's late but newer than all of those looks on time.
-  No answer gives more days left than `grace_days`.
+  late event doesn't backdate it. No answer gives more days left than `grace_days`.
 - A household that was saved without a latest date takes the newest date in its records, apart from
   its passes.
 - A household keeps the policy that it was created with.

@@ -16,7 +16,8 @@ The first line that applies gives the answer. The first three are only for curre
 | was warned at most `grace_days` ago | `verify`, or `allow` once they've verified on that device and date |
 | was warned before that | `refuse` |
 
-A warning that a late event gives is dated by the latest event that the household has had.
+A late event is judged by its own date, but by the present members, homes and ties. A warning that
+it gives is dated by the latest event that the household has had.
 
 ## The command
     stet build
@@ -65,7 +66,8 @@ there, where DIR is this project's src folder.
 
 It has no clock and does no I/O. Save a `Household` as JSON, or rebuild it from its log with
 `events.replay`. The service signs people in, and decides who may make each change. It also has to
-check its dates, since one that's far ahead puts off a household's new refusals until then.
+check its dates, since one that's far ahead puts off a household's new refusals until then, and can
+keep a device tied or block a move. NOTES.md's first questions say more.
 
 ## What's proved
 These hold of the library, for any history of events and whatever order its dates come in.
@@ -84,17 +86,18 @@ These hold of the library, for any history of events and whatever order its date
 - A member is always allowed at the main home and at their approved second home, and that spends
   nobody's travel days. A second home counts from its approval until it's replaced or dropped or
   the child leaves, and at no other time.
-- A device is tied only when a member checks in or watches on it at one of their homes, and then
-  until `tie_days` after that date. `tied_devices` lists just those that are tied.
+- A device is tied only when a member checks in or watches on it at one of their homes. It then
+  counts as tied on every date up to `tie_days` after that one, including all earlier dates.
+  `tied_devices` lists just those that are tied.
 - The steps that an answer names are accepted, and the same attempt is then allowed, if they're
   taken on its date with nothing in between. Anyone who has ever joined can verify when they're
   asked to, and can then watch. That counts only for the same viewer, device and date.
 - Nobody who has never joined is allowed. After the owner, the only way to join is to accept an
   invitation that was sent and hasn't expired, and the only way out is to be removed. Until it's
-  withdrawn, an invitation can be accepted on any of its days, if there's a place.
+  used or withdrawn, an invitation can be accepted on any of its days, if there's a place.
 - A household keeps its owner and its limit on members, and only a child has a second home. Only a
-  move changes the main home, and one too soon after the last is rejected. A rejected change does
-  nothing.
+  move changes the main home or makes it the same as a second home, and one too soon after the last
+  is rejected. A rejected change does nothing.
 
 The proofs stop at the dates that the library is given. They can't show that a warning was seen, or
 that its date was the real one: if a late event is the newest that the household has had, its
@@ -105,14 +108,15 @@ saved, apart from the checks below.
 ## What's only tested
 A plain model in src/model.tests works out every outcome of generated histories by itself, which
 reach every basis, reason, remedy and rejection. That and the examples are all that check:
-- That the remedy named is the simplest, in NOTES.md's order, and which reason a member is given.
+- That each step named is the simplest, in NOTES.md's order, and which reason a member is given.
 - That a warning isn't dated later than it should be or cleared too soon, and that the days left
   aren't too few.
 - That `events.apply` hands an invitation, a move, a verification or a listing to the right call.
 - Which rejection is named, and when a removal or the withdrawal of a request is accepted.
 - The order of `list_devices`.
 
-Saving a household, and the command's input and output, have tests of their own.
+Saving a household, dating the warnings of one that was saved, adding the library to another
+project, and the command's input and output have tests of their own.
 
 ## What's checked as it runs
 Ids, dates and the policy are checked as they're read. So is a saved household: that it has its
