@@ -67,8 +67,9 @@ SPEC.md leaves these open. Each has the answer that the program gives today.
   declare a move, for an adult, if one is allowed and the main home has gone unused for more than
   `tie_days`; check the device in at home.
 - Anyone else's is to accept their invitation, to ask for one, or if the household is full, to get
-  their own plan. Where joining wouldn't be enough, the answer's `then` names the second step. That's
-  their remedy as a member, or if they have no invitation to give their role, a pass or a check-in.
+  their own plan. Where joining wouldn't be enough, the answer's `then` names the second step.
+  It's the remedy that they'd get as a member. With no invitation their role isn't known, so it's
+  then a pass or a check-in.
 - Events take effect in the order that they arrive. A date says when its event happened, so a move
   can't be scheduled by dating it ahead. An acceptance that's dated before its invitation counts.
 - A warning is dated by the latest watch, check-in or accepted change in the household so far, so a
