@@ -1,39 +1,19 @@
 # Notes
 
 ## Open questions
-SPEC.md leaves these open. Each has the answer that the program gives today.
+Each has the answer that the program gives today.
 
-- **Should a date far in the future be believed?** It is. With no clock, the library can't tell
-  that one event is years ahead from the next being years late, and rule 1 needs it to suppose the
-  second. So after one such event, even a stranger's, every new warning in that household is dated
-  then, and leads to no refusal before then. If it's a check-in at home, that device plays anywhere
-  until then. If it's a move, the family can't move again until then. The service should check its
-  dates, and can mend a household by replaying its log without that event. A limit on how late an
-  event can be would bound the cost.
-- **Can an attempt to watch arrive late?** It can, and if it's still the household's newest event it
-  looks on time. Its warning is then backdated, so the viewer can be told of 7 days left and be
-  refused on their next attempt, against rule 1. The service avoids that by dating each `watch` on
-  the day that it's answered. Otherwise each call would need today's date as well.
-- **Should a late event be judged by the household as it was?** It's judged by the present members,
-  homes and ties. So a late watch at a home that has since been left or dropped can spend a travel
-  day, and a device that has checked in since counts as tied, also in a listing for a past date.
-  The alternative needs a date on every change, and a history of them.
-- **How many grace periods may one person have?** Any number, and verifying lets them watch in each.
-  They get a new one by leaving or rejoining, by spending a travel day, or by using a new device id.
-  So an owner who re-adds and removes friends once in each grace period lets any number of them
-  watch anywhere all year, whatever `max_members` is. With 7 days of grace, 30 travel days cover 278
-  dates. A yearly limit on verified days would end both.
-- **Does all viewing away from home spend travel days?** No. A device that checked in at home
-  recently plays anywhere for free, so a commute costs nothing. Travel days are for other devices,
-  such as a hotel's TV or a phone on a long trip, and are spent only under a travel pass.
-- **What counts as being warned?** The first `verify` answer, which gives the days of grace that are
-  left. The service has to show it to the viewer.
-- **Is someone outside the household refused at once?** No. The rule about warnings has no
-  exception, so a stranger or a removed member also gets `verify` until their grace period ends.
-- **Whose home is a second home?** Only the child's for whom it was approved. Another member who
-  watches there on an untied device is traveling. Days spent before the approval aren't given back.
-- **Which time zone sets the date?** The service dates each event, and should use the main home's
-  zone for all of them, so that devices in two zones agree on the date.
+- **Should a verification from a device whose clock is slow count as today's?** It doesn't, since an
+  earlier date stands. But the watch that asked for it counted as today's, so the viewer uses a
+  verified day on the earlier date and is asked again. Rules 6 and 10 hold only if the service dates
+  a verification by its own clock.
+- **Should there be a limit on how early a `date` can be?** There's none, since a slow clock looks
+  like a late event. So a check-in that's dated too early ties its device for too few days, an
+  acceptance can use an invitation that has since expired, and a move can be rejected as too soon,
+  or shorten the wait for the next one.
+- **How does an existing household get `verified_days_per_year`?** It keeps the policy that it was
+  created with, so it has no limit until its log is replayed under the new policy. The verifications
+  in that log then count, and any past the limit are rejected.
 
 ## Rules that must always hold
 1. My device is never refused until I've been warned and my grace period has ended.
@@ -43,8 +23,28 @@ SPEC.md leaves these open. Each has the answer that the program gives today.
 5. Nobody who has never joined our household is allowed to watch.
 6. If I do what an answer tells me to, I can watch again.
 7. If I'm told that I have some days left on a device, it isn't refused to me within them.
+8. When the service gives today's date, no device's wrong date puts off a refusal, shortens my grace
+   period, keeps a device tied too long or blocks a move.
+9. Nobody verifies on more dates in a year than the policy allows, however they leave, rejoin,
+   travel or change devices.
+10. If I'm told that I have a verified day left, verifying lets me watch.
 
 ## Other rules
+- Given `today`, a watch counts as dated then. A check-in, verification, invitation, acceptance or
+  move that's dated after `today` counts as dated `today`. It does nothing else.
+- An event without `today` is believed, and so is a wrong `today`. Dates already recorded stay.
+- The service picks the time zone. It should use one for all of a household's dates.
+- A late event is judged by the present members, homes and ties. So a late watch at a home that has
+  since been left can spend a travel day, and a device that has checked in since counts as tied.
+- A tied device plays anywhere for free. Travel days are for other devices, under a pass.
+- The first `verify` answer is the warning. A stranger or a removed member gets a grace period too.
+- A second home is only its child's. Days spent before its approval aren't given back.
+- If the policy has `verified_days_per_year`, which has to be more than `grace_days`, a person uses
+  one verified day for each date on which a verification of theirs is accepted. Only a new calendar
+  year refills them, and running out brings no refusal forward.
+- Without that limit, verifying has no end: leaving, rejoining, spending a travel day or using a new
+  device id each gives a new grace period.
+- `no_verified_days` is named only if no other rejection applies.
 - A tie is the device's, so any member may use a device that another member checked in.
 - A member is warned about each device. Anyone else is warned once, for all of their devices.
 - A member's warning is cleared when the device checks in at a home, or plays for them on a travel

@@ -28,7 +28,7 @@ test "a move is suggested only if the home is unused and the move would be accep
   expect remedy_in(plan.watch(visit(121, "ann", "tv", "ash"))) == :declare_move
 }
 
-// NOTES.md asks the owner about this.
+// Without `today`, the library has nothing to check a date against.
 test "a move that's dated far ahead takes effect at once, and blocks others until then" {
   var plan = family()
   plan.declare_move("fir", day(9000))

@@ -22,7 +22,7 @@ test "a check-in that arrives late doesn't shorten a tie" {
   expect plan.is_tied("phone", day(50))
 }
 
-// NOTES.md asks the owner about this.
+// Without `today`, the library has nothing to check a date against.
 test "a check-in ties its device on earlier dates too, even if it's dated far ahead" {
   var plan = family()
   expect plan.watch(visit(0, "ann", "tv", "inn")) is :verify(_)

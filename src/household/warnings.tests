@@ -65,7 +65,7 @@ test "a warning that a late event gives still has its whole grace period ahead" 
     and refused.warned_on == day(59)
 }
 
-// NOTES.md asks the owner about this.
+// Without `today`, the library has nothing to check a date against.
 test "a date far ahead is believed, so it puts off new refusals but not those already due" {
   var plan = family()
   expect plan.watch(visit(0, "ann", "tv", "inn")) is :verify(_)
