@@ -67,6 +67,18 @@ test "a bad line stops the run, and is named" with scenarios {
   })
 }
 
+test "an unknown field is reported with its own line alone" with scenarios {
+  listing = `{"event":"list_devices","date":"2027-01-01"}`
+  bad = at_home.replace("}", `,"colour":"red"}`)
+  with_tool(() => {
+    expect run_command("home", input: "{listing}\n{listing}\n{bad}\n") == CommandResult {
+      exit_code: 1,
+      stdout: (`{"result":"devices","tied":[]}` + "\n").repeat(2),
+      stderr: "home-rules: line 3: the name at column 83 isn't allowed here\n",
+    }
+  })
+}
+
 test "a household that's invalid or missing is reported" with scenarios {
   with_tool(() => {
     write_file("bad", setup.replace(`"grace_days": 7`, `"grace_days": -1`))
