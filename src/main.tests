@@ -67,6 +67,21 @@ test "a bad line stops the run, and is named" with scenarios {
   })
 }
 
+test "whatever is wrong with a line, and wherever, only that line is named" with scenarios {
+  var fields = at_home.trim_prefix("\{").trim_suffix("}").split(',').list()
+  at = each(0..fields.size)
+  if each(true, false) { _ = fields.remove(at) }
+  fields.insert(at, each(`"hue":"red"`, `"hue":{"r":1}`, `"date":{"r":1}`, `"event":7`, "?", ""))
+
+  blank_lines = each(0, 2)
+  input = "\n".repeat(blank_lines) + "\{" + fields.join(",") + "}\n"
+  with_tool(() => {
+    ran = run_command("home", input)
+    expect ran.exit_code == 1 and ran.stderr.starts_with("home-rules: line {blank_lines + 1}: ")
+    expect ran.stderr.count("line ") == 1
+  })
+}
+
 test "an unknown field is reported with its own line alone" with scenarios {
   listing = `{"event":"list_devices","date":"2027-01-01"}`
   bad = at_home.replace("}", `,"colour":"red"}`)
