@@ -50,7 +50,9 @@ fn run(options: Options) {
     if line.trim().is_empty() { return }
 
     event = json.decode_strict<Event>(line) catch e {
-      fail BadInput { message: "line {line_number}: {e}" }
+      // The reader sees only this line, so it calls it line 1.
+      problem = "{e}"
+      fail BadInput { message: "line {line_number}: {problem.trim_prefix("line 1: ")}" }
     }
 
     Console.print(outcome_json(events.apply(edit plan, event)))
