@@ -31,13 +31,15 @@ pub type Event =
 
 pub Event is Json { tag = :member("event") }
 
-pub data OnDate { date: Date }
-pub data OneMember { member: MemberId }
-pub data MemberOnDate { date: Date, member: MemberId }
-pub data Invite { date: Date, member: MemberId, role: Role }
-pub data IssuePass { member: MemberId, from: Date, through: Date }
-pub data SecondHome { member: MemberId, network: Network }
-pub data Move { date: Date, network: Network }
+// Every event may have `today`, the service's own date as it handles the event. It's ignored in a
+// listing, and in an event that has no `date`.
+pub data OnDate { date: Date, today: Date? = none }
+pub data OneMember { member: MemberId, today: Date? = none }
+pub data MemberOnDate { date: Date, member: MemberId, today: Date? = none }
+pub data Invite { date: Date, member: MemberId, role: Role, today: Date? = none }
+pub data IssuePass { member: MemberId, from: Date, through: Date, today: Date? = none }
+pub data SecondHome { member: MemberId, network: Network, today: Date? = none }
+pub data Move { date: Date, network: Network, today: Date? = none }
 
 pub type Outcome =
   | answered(Answer)
@@ -63,7 +65,7 @@ pub fn apply(edit plan: Household, event: Event) -> Outcome {
     :invite(invite) => plan.invite(invite.member, invite.role, invite.date)
     :accept_invitation(reply) => plan.accept_invitation(reply.member, reply.date)
     :remove_member(leaver) => plan.remove_member(leaver.member)
-    :issue_pass(IssuePass { member, from, through }) =>
+    :issue_pass(IssuePass { member, from, through, .. }) =>
       plan.issue_pass(member, Pass { from, through })
     :request_second_home(home) => plan.request_second_home(home.member, home.network)
     :approve_second_home(home) => plan.approve_second_home(home.member, home.network)

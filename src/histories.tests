@@ -285,6 +285,20 @@ test "a household that was saved without a latest date is still read" {
   expect json.decode_saved<Household>(saved).latest_date is none
 }
 
+test "a household that an earlier release saved is read, and its verification still counts" {
+  saved = `{"policy":{"tie_days":30,"grace_days":7,"max_members":4,"invitation_days":14,`
+    + `"travel_days_per_year":30,"max_pass_days":14,"days_between_moves":90},"owner":"ann",`
+    + `"home":"elm","members":{"ann":{"role":"adult"}},"former_members":[],"invitations":{},`
+    + `"ties":{},"passes":{},"travel_dates":[],`
+    + `"warnings":[[{"person":"ann","device":"tv"},"2027-01-01"]],`
+    + `"verifications":[{"date":"2027-01-01","member":"ann","device":"tv"}],`
+    + `"latest_date":"2027-01-01"}`
+  var plan = json.decode_saved<Household>(saved)
+  expect plan.watch(visit(0, "ann", "tv", "inn")) is :allow(_)
+  expect plan.watch(visit(1, "ann", "tv", "inn"))
+    == :verify(Warned { reason: :away_from_home, remedy: :get_travel_pass, grace_days_left: 6 })
+}
+
 // This reads the saved text, so that it also covers a field that's added later. It skips a pass's
 // dates, which say nothing of when the pass was issued.
 fn event_dates_in(saved: Str) -> List<Date> {

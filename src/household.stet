@@ -37,7 +37,7 @@ pub type Household {
   pub readonly passes: Map<MemberId, List<Pass>> = Map(),
   pub readonly travel_dates: Map<(MemberId, Year), Set<Date>> = Map(),
   pub readonly warnings: Map<Addressee, Date> = Map(),
-  verifications: Set<Verification> = Set(),
+  verifications: Set<Verified> = Set(),
   pub readonly latest_date: Date? = none,  // Of any watch, check-in or accepted change.
 }
   claim @members.has(@owner) and @members.size <= @policy.max_members
@@ -156,4 +156,10 @@ pub fn Household.new(policy: Policy, owner: MemberId, home: Network) -> Househol
 }
 
 // Someone used a device on a network. That person needn't be in the household.
-pub data Visit { date: Date, member: MemberId, device: DeviceId, network: Network }
+pub data Visit {
+  date: Date,
+  member: MemberId,
+  device: DeviceId,
+  network: Network,
+  today: Date? = none,
+}

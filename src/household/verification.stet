@@ -1,10 +1,13 @@
 // After a `verify` answer, the service checks who is watching, such as with a one-time code.
 part of household
 
-pub data Verification { date: Date, member: MemberId, device: DeviceId }
+pub data Verification { date: Date, member: MemberId, device: DeviceId, today: Date? = none }
+
+// What's kept of a verification. It has no `today`, so that a watch finds it whenever it arrived.
+data Verified { date: Date, member: MemberId, device: DeviceId }
 
 pub spec fn Household.has_verified(self, visit: Visit) -> Bool {
-  @verifications.has(Verification { date: visit.date, member: visit.member, device: visit.device })
+  @verifications.has(Verified { date: visit.date, member: visit.member, device: visit.device })
 }
 
 // Records that the viewer passed the service's check, which lets them watch on that device for
@@ -23,9 +26,14 @@ pub fn Household.record_verification(edit self, verification: Verification) fail
     latest_date: @latest_date,
   })
 
-  claim every other: Verification {
-    @verifications.has(other)
-      == ((old @verifications).has(other) or (succeeds and other == verification))
+  spec passed = Verified {
+    date: verification.date,
+    member: verification.member,
+    device: verification.device,
+  }
+
+  claim every other: Verified {
+    @verifications.has(other) == ((old @verifications).has(other) or (succeeds and other == passed))
   }
 
   if not @has_ever_joined(verification.member) { fail Rejection.not_a_member }
@@ -35,5 +43,6 @@ pub fn Household.record_verification(edit self, verification: Verification) fail
   if @grace_days_left(warned_on, verification.date) is none { fail Rejection.grace_has_ended }
 
   @note_date(verification.date)
-  @verifications.add(verification)
+  Verification { date, member, device, .. } = verification
+  @verifications.add(Verified { date, member, device })
 }

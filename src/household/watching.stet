@@ -179,7 +179,7 @@ fn Household.challenge(edit self, visit: Visit) -> Answer {
   grace_days_left = @grace_days_left(warned_on, visit.date)
     else return :refuse(Refused { reason, remedy, then, warned_on })
 
-  verification = Verification { date: visit.date, member: visit.member, device: visit.device }
+  verification = Verified { date: visit.date, member: visit.member, device: visit.device }
   if @verifications.has(verification) { return @allow(visit, :verified) }
 
   :verify(Warned { reason, remedy, then, grace_days_left })
