@@ -10,6 +10,7 @@ import ./names { DeviceId, MemberId, Network }
 import ./policy { Policy }
 import ./rejections { Rejection }
 
+part events/dates
 part events/passes
 part events/promises
 part events/second_homes
@@ -52,6 +53,7 @@ pub fn apply(edit plan: Household, event: Event) -> Outcome {
   claim plan.policy == (old plan).policy
 
   // What one event does, for each of the rules that `replay` claims of a whole log.
+  claim stays_in_the_present(old plan, event, plan)
   claim keeps_date(old plan, event, result, plan)
   claim keeps_warnings(old plan, event, result, plan)
   claim can_keep_promise(plan, event, result)
@@ -87,6 +89,14 @@ pub fn replay(edit plan: Household, history: [Event]) -> List<Outcome> {
 
   claim result.size == history.size
 
+  // If the service dates every event, the household never gets ahead of it.
+  claim every day: Date {
+    if (old plan).has_nothing_after(day)
+        and every at in 0..history.size { is_handled_by(history[at], day) } {
+      plan.has_nothing_after(day)
+    }
+  }
+
   // Every refusal comes after a standing warning and its grace, whatever order the dates come in.
   claim if starts_unwarned {
     every at in 0..history.size { follows_a_warning(history, result, at, (old plan).policy) }
@@ -108,6 +118,13 @@ pub fn replay(edit plan: Household, history: [Event]) -> List<Outcome> {
   var outcomes = List<Outcome>()
   for done, event in history {
     invariant outcomes.size == done and plan.policy == (old plan).policy
+
+    invariant every day: Date {
+      if (old plan).has_nothing_after(day)
+          and every at in 0..done { is_handled_by(history[at], day) } {
+        plan.has_nothing_after(day)
+      }
+    }
 
     // Each rule has an invariant that ties the household to the log, and one for the claim so far.
     invariant has_reached_all(plan, history, outcomes)

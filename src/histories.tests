@@ -243,6 +243,45 @@ test "the second step is the remedy that's named once the invitation is accepted
   }
 }
 
+// Gives an event the service's date, as if it came on time from a device whose clock is out by
+// `error` days. Only a watch has a slow clock, since any other event would then look late.
+fn misdated(event: Event, error: Int) -> Event {
+  match event {
+    :watch(visit) => :watch(Visit { ..visit, date: off(visit.date, error), today: visit.date })
+    :check_in(visit) =>
+      :check_in(Visit { ..visit, date: off(visit.date, error.abs()), today: visit.date })
+    :invite(sent) => :invite(Invite { ..sent, date: off(sent.date, error.abs()), today: sent.date })
+    :accept_invitation(reply) => :accept_invitation(MemberOnDate {
+      ..reply,
+      date: off(reply.date, error.abs()),
+      today: reply.date,
+    })
+    :declare_move(move) =>
+      :declare_move(Move { ..move, date: off(move.date, error.abs()), today: move.date })
+    :record_verification(passed) => :record_verification(Verification {
+      ..passed,
+      date: off(passed.date, error.abs()),
+      today: passed.date,
+    })
+    else => event
+  }
+}
+
+fn off(date: Date, days: Int) -> Date { date.plus_days(days) else panic("it's in the calendar") }
+
+test "given today's date, wrong clocks change no outcome and leave no trace" (
+  limits: Limits,
+  steps: [Step; 40],
+  errors: [i16; 7],
+) {
+  var right = family(limits.policy()), wrong = family(limits.policy())
+  for at, event in history_of(steps) {
+    expect events.apply(edit wrong, misdated(event, errors[at % errors.size]))
+      == events.apply(edit right, event)
+    expect wrong == right
+  }
+}
+
 test "a saved household reads back the same" (limits: Limits, steps: [Step; 40]) {
   var plan = family(limits.policy())
   _ = events.replay(edit plan, history_of(steps))

@@ -142,6 +142,7 @@ pub fn Household.new(policy: Policy, owner: MemberId, home: Network) -> Househol
   claim result.policy == policy and result.owner == owner and result.home == home
   claim every person: MemberId { result.is_member(person) == (person == owner) }
   claim every person: MemberId { result.second_home_of(person) is none }
+  claim every day: Date { result.has_nothing_after(day) }
   claim result.former_members.is_empty()
     and result.invitations.is_empty()
     and result.ties.is_empty()

@@ -1,7 +1,9 @@
 // Rules that take several calls to state. These functions exist for their claims, and the tests run
 // them too.
+import time { Date }
 import ./answers { Remedy }
 import ./household { Household, Pass, Role, Verification, Visit }
+import ./names { DeviceId, Network }
 
 // Does what a remedy says on the visit's date, which fails if the household rejects it. `role` is
 // the one that a new invitation gives.
@@ -64,4 +66,36 @@ pub fn verifying_restores_access(take plan: Household, visit: Visit) -> Bool {
   Visit { date, member, device, .. } = visit
   plan.record_verification(Verification { date, member, device })
   plan.watch(visit) is :allow(_)
+}
+
+// The rest are about a household that has no date after the service's, as `events.replay` claims.
+
+// A viewer's grace period runs from the day that they're warned, whatever the attempt's own date.
+// It isn't cut short, and the refusal isn't put off.
+pub fn grace_runs_from_today(take plan: Household, visit: Visit, today: Date) -> Bool {
+  proved require plan.has_nothing_after(today) and visit.today == today
+
+  claim result
+
+  if plan.warned_on(visit.member, visit.device) is some(date) { return date <= today }
+
+  plan.watch(visit) is :allow(_) or plan.warned_on(visit.member, visit.device) == today
+}
+
+// No device stays tied for longer than a check-in today would tie it.
+pub proof fn ties_run_out(plan: Household, today: Date, device: DeviceId, date: Date) {
+  require plan.has_nothing_after(today)
+  require time.days_between(today, date) > plan.policy.tie_days
+
+  claim not plan.is_tied(device, date)
+}
+
+// No move has to wait for longer than it would after a move today.
+pub fn can_move_again(take plan: Household, today: Date, network: Network, date: Date) {
+  proved require plan.has_nothing_after(today) and network != plan.home
+  proved require time.days_between(today, date) >= plan.policy.days_between_moves
+
+  claim succeeds
+
+  plan.declare_move(network, date)
 }

@@ -6,6 +6,24 @@ pub spec fn Household.has_reached(self, date: Date) -> Bool {
   @latest_date is some(latest) and time.days_between(date, latest) >= 0
 }
 
+// True if the household has recorded no date after this day. Only a pass may be for a later one.
+pub spec fn Household.has_nothing_after(self, day: Date) -> Bool {
+  is_by(@latest_date, day)
+    and is_by(@moved_on, day)
+    and is_by(@home_seen_on, day)
+    and (every _, invitation in @invitations { invitation.sent_on <= day })
+    and (every _, tie in @ties { tie.checked_in_on <= day })
+    and (every _, date in @warnings { date <= day })
+    and (every passed in @verifications { passed.date <= day })
+    and (every _, dates in @travel_dates {
+      every date in dates { date <= day }
+    })
+}
+
+spec fn is_by(date: Date?, day: Date) -> Bool {
+  if date is some(known) { known <= day } else { true }
+}
+
 // What the date must be by now, when an event with this date arrives. It's later for a late event.
 fn Household.today(self, date: Date) -> Date {
   latest = @latest_date else @newest_date_on_record() else return date

@@ -1,0 +1,25 @@
+// What the service's own date protects a household from, whatever dates the devices give.
+part of events
+
+// True if the event has the service's date, and that's no later than this day.
+spec fn is_handled_by(event: Event, day: Date) -> Bool {
+  given = match event {
+    :watch(visit) | :check_in(visit) => visit.today
+    :list_devices(on) => on.today
+    :invite(invite) => invite.today
+    :accept_invitation(reply) => reply.today
+    :remove_member(leaver) => leaver.today
+    :issue_pass(pass) => pass.today
+    :request_second_home(home) | :approve_second_home(home) | :drop_second_home(home) => home.today
+    :declare_move(move) => move.today
+    :record_verification(verification) => verification.today
+  }
+
+  given is some(today) and today <= day
+}
+
+spec fn stays_in_the_present(before: Household, event: Event, after: Household) -> Bool {
+  every day: Date {
+    if before.has_nothing_after(day) and is_handled_by(event, day) { after.has_nothing_after(day) }
+  }
+}
