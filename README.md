@@ -19,6 +19,20 @@ The first line that applies gives the answer. The first three are only for curre
 A late event is judged by its own date, but by the present members, homes and ties. A warning that
 it gives is dated by the latest event that the household has had.
 
+## Give today's date
+Devices have bad clocks, so **a service should give `today` with every event**. It's the service's
+own date as it handles the event.
+- A `watch` counts in every way as dated `today`, whatever its `date`.
+- In `check_in`, `record_verification`, `invite`, `accept_invitation` and `declare_move`, a `date`
+  after `today` counts as `today`. An earlier one stands, so date a verification by the service's
+  clock, or it won't be for the same day as the watch.
+- It does nothing else. A pass or a listing may still be for the future.
+
+An event without `today` is believed, and so is a wrong `today`. One such date that's far ahead puts
+off the household's new refusals until then, and can keep a device tied or block a move. One that's
+behind can backdate a warning. Dates already recorded stay, so to mend a household, replay its log
+with the right ones.
+
 ## The command
     stet build
     tmp/main demo/household.json demo/events.jsonl
@@ -31,7 +45,7 @@ is saved between runs.
         tmp/main demo/household.json
     {"result":"verify","reason":"away_from_home","remedy":"get_travel_pass","grace_days_left":7}
 
-| `event` | Its other fields |
+| `event` | Its other fields, besides the optional `today` |
 |-|-|
 | `watch`, `check_in` | `date`, `member`, `device`, `network` |
 | `record_verification` | `date`, `member`, `device` |
@@ -55,22 +69,25 @@ there, where DIR is this project's src folder.
     import family/household/answers { Answer }
     import family/household/policy { Policy }
 
-    pub fn weekend_at_dads(policy: Policy, date: Date) -> Answer {
+    pub fn weekend_at_dads(policy: Policy, date: Date, today: Date) -> Answer {
       var plan = Household(policy, "ann", "elm")
-      plan.invite("kit", :child, date)
-      plan.accept_invitation("kit", date)
+      plan.invite("kit", :child, date, today)
+      plan.accept_invitation("kit", date, today)
       plan.request_second_home("kit", "oak")
       plan.approve_second_home("kit", "oak")
-      plan.watch(Visit { date, member: "kit", device: "dads-tv", network: "oak" })
+      plan.watch(Visit { date, member: "kit", device: "dads-tv", network: "oak", today })
     }
 
 It has no clock and does no I/O. Save a `Household` as JSON, or rebuild it from its log with
-`events.replay`. The service signs people in, and decides who may make each change. It also has to
-check its dates, since one that's far ahead puts off a household's new refusals until then, and can
-keep a device tied or block a move. NOTES.md's first questions say more.
+`events.replay`. The service signs people in, and decides who may make each change.
 
 ## What's proved
-These hold of the library, for any history of events and whatever order its dates come in.
+These hold of the library, for any history of events and whatever order its dates come in. An
+event's date here is the one that it counts as.
+- If every event has given `today`, the household holds no date after the latest `today`, apart from
+  its passes. So whatever dates the devices gave, no device is tied more than `tie_days` after it,
+  no move has to wait more than `days_between_moves` after it, and a new warning on that day is
+  dated that day.
 - Nobody is refused unless an earlier `verify` answer gave them the whole grace period, and that
   warning hasn't been cleared since. For a member, it was about the same device. The refusal is
   dated more than `grace_days` after the warning, and after every watch, check-in and accepted
@@ -100,10 +117,8 @@ These hold of the library, for any history of events and whatever order its date
   is rejected. A rejected change does nothing.
 
 The proofs stop at the dates that the library is given. They can't show that a warning was seen, or
-that its date was the real one: if a late event is the newest that the household has had, its
-warning is backdated, and an attempt that's dated too far ahead can itself be refused. Where they
-speak of earlier events, they start from a new household. A saved one is trusted to be what was
-saved, apart from the checks below.
+that `today` was the real date. Where they speak of earlier events, they start from a new household.
+A saved one is trusted to be what was saved, apart from the checks below.
 
 ## What's only tested
 A plain model in src/model.tests works out every outcome of generated histories by itself, which

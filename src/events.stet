@@ -5,7 +5,7 @@ pub module
 import json { Json }
 import time { Date }
 import ./answers { Allowed, Answer }
-import ./household { Household, Pass, Role, Verification, Visit }
+import ./household { Household, Pass, Role, Verification, Visit, counted_date }
 import ./names { DeviceId, MemberId, Network }
 import ./policy { Policy }
 import ./rejections { Rejection }
@@ -64,15 +64,15 @@ pub fn apply(edit plan: Household, event: Event) -> Outcome {
     :watch(visit) => return :answered(plan.watch(visit))
     :check_in(visit) => return :checked_in(plan.check_in(visit))
     :list_devices(on) => return :devices(plan.tied_devices(on.date))
-    :invite(invite) => plan.invite(invite.member, invite.role, invite.date)
-    :accept_invitation(reply) => plan.accept_invitation(reply.member, reply.date)
+    :invite(invite) => plan.invite(invite.member, invite.role, invite.date, invite.today)
+    :accept_invitation(reply) => plan.accept_invitation(reply.member, reply.date, reply.today)
     :remove_member(leaver) => plan.remove_member(leaver.member)
     :issue_pass(IssuePass { member, from, through, .. }) =>
       plan.issue_pass(member, Pass { from, through })
     :request_second_home(home) => plan.request_second_home(home.member, home.network)
     :approve_second_home(home) => plan.approve_second_home(home.member, home.network)
     :drop_second_home(home) => plan.drop_second_home(home.member, home.network)
-    :declare_move(move) => plan.declare_move(move.network, move.date)
+    :declare_move(move) => plan.declare_move(move.network, move.date, move.today)
     :record_verification(verification) => plan.record_verification(verification)
   } catch rejection {
     return :rejected(rejection)

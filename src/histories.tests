@@ -8,7 +8,7 @@ import ./events {
 }
 import ./fixtures { day, family, pass, remedy_in, visit }
 import ./household { Household, Role, Verification, Visit }
-import ./model { Model }
+import ./model { Model, as_counted }
 import ./names { DeviceId, MemberId, Network }
 import ./policy { Policy }
 import ./proved
@@ -51,6 +51,7 @@ table Timing | offset: Int {
 data Step {
   wait: Days,
   timing: Timing,
+  service: Timing?,  // How far its `today` is from the calendar's, if it has one.
   who: Who,
   screen: Screen,
   place: Place,
@@ -71,30 +72,31 @@ fn Limits.policy(self) -> Policy {
 
 // The history begins just before a new year.
 fn history_of(steps: [Step]) -> List<Event> {
-  var history = List<Event>(), today = 355
+  var history = List<Event>(), calendar = 355
   for step in steps {
-    today += step.wait
-    number = today + step.timing.offset
+    calendar += step.wait
+    number = calendar + step.timing.offset
     date = day(number)
+    today = step.service.map(timing => day(calendar + timing.offset))
     member = MemberId(step.who.name)
     device = DeviceId(step.screen.name)
     network = Network(step.place.name)
     for action in step.actions {
       history.push(match action {
-        :watch => :watch(Visit { date, member, device, network })
-        :watch_away => :watch(Visit { date, member, device, network: "train" })
-        :check_in => :check_in(Visit { date, member, device, network })
-        :list => :list_devices(OnDate { date })
-        :verify => :record_verification(Verification { date, member, device })
-        :invite(role) => :invite(Invite { date, member, role })
-        :accept => :accept_invitation(MemberOnDate { date, member })
-        :remove => :remove_member(OneMember { member })
+        :watch => :watch(Visit { date, member, device, network, today })
+        :watch_away => :watch(Visit { date, member, device, network: "train", today })
+        :check_in => :check_in(Visit { date, member, device, network, today })
+        :list => :list_devices(OnDate { date, today })
+        :verify => :record_verification(Verification { date, member, device, today })
+        :invite(role) => :invite(Invite { date, member, role, today })
+        :accept => :accept_invitation(MemberOnDate { date, member, today })
+        :remove => :remove_member(OneMember { member, today })
         :issue_pass(days) =>
-          :issue_pass(IssuePass { member, from: date, through: day(number + days - 1) })
-        :request => :request_second_home(SecondHome { member, network })
-        :approve => :approve_second_home(SecondHome { member, network })
-        :drop => :drop_second_home(SecondHome { member, network })
-        :move => :declare_move(Move { date, network })
+          :issue_pass(IssuePass { member, from: date, through: day(number + days - 1), today })
+        :request => :request_second_home(SecondHome { member, network, today })
+        :approve => :approve_second_home(SecondHome { member, network, today })
+        :drop => :drop_second_home(SecondHome { member, network, today })
+        :move => :declare_move(Move { date, network, today })
       })
     }
   }
@@ -106,7 +108,7 @@ fn history_of(steps: [Step]) -> List<Event> {
 fn expect_promises_kept(history: [Event], outcomes: [Outcome]) {
   var promises = List<(Visit, Int)>()
   for at, event in history {
-    (:watch(visit), :answered(answer)) = (event, outcomes[at]) else continue
+    (:watch(visit), :answered(answer)) = (as_counted(event), outcomes[at]) else continue
     match answer {
       :allow(_) => {}
       :verify(warned) => promises.push((visit, warned.grace_days_left))
@@ -151,9 +153,11 @@ fn random_step(edit rng: random.Rng) -> Step {
     :move,
   ]
   actions = changes + List.filled(6, Action.watch) + List.filled(3, Action.watch_away)
+  services: List<Timing?> = [none, :on_time]
   Step {
     wait: pick(edit rng, [0, 0, 0, 1, 1, 3]),
     timing: if rng.below(4) == 0 { pick(edit rng, Timing.all) } else { :on_time },
+    service: if rng.below(8) == 0 { pick(edit rng, Timing.all) } else { pick(edit rng, services) },
     who: pick(edit rng, Who.all),
     screen: pick(edit rng, Screen.all),
     place: pick(edit rng, Place.all),
@@ -224,7 +228,7 @@ test "the second step is the remedy that's named once the invitation is accepted
 ) {
   var plan = family(limits.policy())
   for event in history_of(steps) {
-    if event is :watch(attempt) {
+    if as_counted(event) is :watch(attempt) {
       var trial = copy plan
       _ = events.apply(edit trial, :invite(Invite {
         date: attempt.date,
@@ -276,8 +280,9 @@ test "given today's date, wrong clocks change no outcome and leave no trace" (
 ) {
   var right = family(limits.policy()), wrong = family(limits.policy())
   for at, event in history_of(steps) {
-    expect events.apply(edit wrong, misdated(event, errors[at % errors.size]))
-      == events.apply(edit right, event)
+    true_event = as_counted(event)
+    expect events.apply(edit wrong, misdated(true_event, errors[at % errors.size]))
+      == events.apply(edit right, true_event)
     expect wrong == right
   }
 }

@@ -1,8 +1,12 @@
 // The library's main module: one household, and the rules for who may watch in it.
 //
 // It has no clock. Each call is judged by the date that it's given, and dates needn't come in
-// order. A warning is never dated before an event that came ahead of it, so a late event can't
-// start a grace period that the household knows is already partly over.
+// order. A device's date may be wrong, so the service should also give `today`, its own date as it
+// makes the call. A watch then counts as dated `today`, and no other date counts as later than
+// that.
+//
+// A warning is never dated before an event that came ahead of it, so a late event can't start a
+// grace period that the household knows is already partly over.
 
 pub module
 
@@ -89,6 +93,20 @@ pub type Household {
   // The latest date never goes back.
   claim every pub method {
     if old @latest_date is some(date) { @has_reached(date) }
+  }
+
+  // A call that has no date records none.
+  claim every pub method except [
+    watch,
+    check_in,
+    record_verification,
+    invite,
+    accept_invitation,
+    declare_move,
+  ] {
+    every day: Date {
+      if (old self).has_nothing_after(day) { @has_nothing_after(day) }
+    }
   }
 
   // The owner is fixed. So is the policy, so a grace period that was promised can't shrink.

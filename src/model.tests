@@ -3,7 +3,9 @@
 // with the library, so that one slip can't change both.
 import time { Date }
 import ./answers { Allowed, Answer, Basis, Reason, Refused, Remedy, Warned }
-import ./events { Event, Invite, IssuePass, MemberOnDate, Move, Outcome, SecondHome }
+import ./events {
+  Event, Invite, IssuePass, MemberOnDate, Move, OnDate, OneMember, Outcome, SecondHome,
+}
 import ./fixtures { day }
 import ./household { Verification, Visit }
 import ./names { DeviceId, MemberId, Network }
@@ -31,8 +33,36 @@ pub data Model {
   dates: List<Date> = [day(0)],  // Of each watch, check-in and accepted change.
 }
 
-pub fn Model.apply(edit self, event: Event) -> Outcome {
+fn not_after(today: Date?, date: Date) -> Date {
+  if today is some(now) and not is_within(0, now, date) { now } else { date }
+}
+
+// Returns the event as it counts, with no `today`.
+pub fn as_counted(event: Event) -> Event {
   match event {
+    :watch(Visit { date, member, device, network, today }) =>
+      :watch(Visit { date: today else date, member, device, network })
+    :check_in(Visit { date, member, device, network, today }) =>
+      :check_in(Visit { date: not_after(today, date), member, device, network })
+    :record_verification(Verification { date, member, device, today }) =>
+      :record_verification(Verification { date: not_after(today, date), member, device })
+    :invite(Invite { date, member, role, today }) =>
+      :invite(Invite { date: not_after(today, date), member, role })
+    :accept_invitation(MemberOnDate { date, member, today }) =>
+      :accept_invitation(MemberOnDate { date: not_after(today, date), member })
+    :declare_move(Move { date, network, today }) =>
+      :declare_move(Move { date: not_after(today, date), network })
+    :list_devices(on) => :list_devices(OnDate { ..on, today: none })
+    :remove_member(leaver) => :remove_member(OneMember { ..leaver, today: none })
+    :issue_pass(pass) => :issue_pass(IssuePass { ..pass, today: none })
+    :request_second_home(home) => :request_second_home(SecondHome { ..home, today: none })
+    :approve_second_home(home) => :approve_second_home(SecondHome { ..home, today: none })
+    :drop_second_home(home) => :drop_second_home(SecondHome { ..home, today: none })
+  }
+}
+
+pub fn Model.apply(edit self, event: Event) -> Outcome {
+  match as_counted(event) {
     :watch(visit) => return :answered(@watch(visit))
     :check_in(visit) => return :checked_in(@check_in(visit))
     :list_devices(on) => return :devices(@tied_devices(on.date))

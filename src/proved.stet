@@ -28,7 +28,7 @@ pub fn follow(edit plan: Household, remedy: Remedy, visit: Visit, role: Role) {
 }
 
 fn take_way_back(edit plan: Household, visit: Visit, remedy: Remedy, then: Remedy?, role: Role) {
-  proved require plan.is_way_back(visit, remedy, then)
+  proved require visit.today is none and plan.is_way_back(visit, remedy, then)
 
   // The viewer ends up as a member who is at a home, on a tied device, or able to travel.
   claim succeeds and plan.is_member(visit.member)
@@ -53,7 +53,7 @@ pub fn remedy_restores_access(take plan: Household, visit: Visit, role: Role) ->
     :refuse(refused) => (refused.remedy, refused.then)
   }
 
-  take_way_back(edit plan, visit, remedy, then, role)
+  take_way_back(edit plan, visit.as_watched(), remedy, then, role)
   plan.watch(visit) is :allow(allowed) and allowed.basis != :verified
 }
 
@@ -63,8 +63,8 @@ pub fn verifying_restores_access(take plan: Household, visit: Visit) -> Bool {
 
   if plan.watch(visit) is not :verify(_) or not plan.has_ever_joined(visit.member) { return true }
 
-  Visit { date, member, device, .. } = visit
-  plan.record_verification(Verification { date, member, device })
+  Visit { date, member, device, .. } = visit.as_watched()
+  plan.record_verification(Verification { date, member, device, today: visit.today })
   plan.watch(visit) is :allow(_)
 }
 

@@ -34,6 +34,9 @@ fn main() {
   answer: Answer = plan.watch(Visit { date, member: owner, device: "tv", network: "elm" })
   Console.print(json.encode(answer))
 
+  plan.declare_move("fir", Date { ..date, year: 2072 }, today: date)
+  Console.print(json.encode(plan.moved_on))
+
   outcome = events.apply(edit plan, :remove_member(OneMember { member: owner }))
   Console.print("{outcome == :rejected(Rejection.owner_cannot_leave)}")
 }
@@ -42,5 +45,6 @@ END
 stet run src/main.stet > out
 diff - out <<'END'
 {"result":"allow","basis":"home","travel_days_left":30}
+"2027-01-01"
 true
 END

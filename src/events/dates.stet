@@ -1,6 +1,9 @@
 // What the service's own date protects a household from, whatever dates the devices give.
 part of events
 
+// The date that a watch counts as.
+spec fn answered_on(visit: Visit) -> Date { visit.today else visit.date }
+
 // True if the event has the service's date, and that's no later than this day.
 spec fn is_handled_by(event: Event, day: Date) -> Bool {
   given = match event {

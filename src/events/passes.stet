@@ -24,7 +24,7 @@ spec fn was_issued(
 spec fn follows_a_pass(history: [Event], outcomes: [Outcome], at: Int) -> Bool {
   some(:answered(:allow(Allowed { basis: :travel_day, .. }))) = outcomes.get(at) else return true
   history.get(at) is some(:watch(visit))
-    and was_issued(history, outcomes, at, visit.member, visit.date)
+    and was_issued(history, outcomes, at, visit.member, answered_on(visit))
 }
 
 // The rest ties the log to the household, for the proof.
@@ -39,7 +39,7 @@ spec fn keeps_passes(before: Household, event: Event, outcome: Outcome, after: H
       == (is_covered(before, member, date) or issues(event, outcome, member, date))
   })
     and if outcome is :answered(:allow(Allowed { basis: :travel_day, .. })) {
-      event is :watch(visit) and is_covered(before, visit.member, visit.date)
+      event is :watch(visit) and is_covered(before, visit.member, answered_on(visit))
     }
 }
 

@@ -12,7 +12,7 @@ spec fn breaks_no_promise(history: [Event], outcomes: [Outcome], at: Int) -> Boo
         and outcomes[earlier] is :answered(:verify(warned))
         and told.member == visit.member
         and told.device == visit.device {
-      time.days_between(told.date, visit.date) > warned.grace_days_left
+      time.days_between(answered_on(told), answered_on(visit)) > warned.grace_days_left
     }
   }
 }
@@ -22,10 +22,10 @@ spec fn breaks_no_promise(history: [Event], outcomes: [Outcome], at: Int) -> Boo
 spec fn can_keep_promise(plan: Household, event: Event, outcome: Outcome) -> Bool {
   :watch(told) = event else return true
   :answered(:verify(warned)) = outcome else return true
-  if not plan.has_reached(told.date) or warned.grace_days_left > plan.policy.grace_days {
+  if not plan.has_reached(answered_on(told)) or warned.grace_days_left > plan.policy.grace_days {
     return false
   }
 
   date = plan.warned_on(told.member, told.device) else return true
-  time.days_between(date, told.date) + warned.grace_days_left <= plan.policy.grace_days
+  time.days_between(date, answered_on(told)) + warned.grace_days_left <= plan.policy.grace_days
 }

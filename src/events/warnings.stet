@@ -4,16 +4,17 @@ part of events
 // A member's warning is about this device. Anyone else's is about all of them.
 spec data Warning { person: MemberId, device: DeviceId, is_member: Bool, date: Date }
 
-// The date of a watch, a check-in or an accepted change.
+// The date that a watch, a check-in or an accepted change counts as.
 spec fn date_of(event: Event, outcome: Outcome) -> Date? {
   if outcome is :rejected(_) { return none }
 
   match event {
-    :watch(visit) | :check_in(visit) => visit.date
-    :invite(invite) => invite.date
-    :accept_invitation(reply) => reply.date
-    :declare_move(move) => move.date
-    :record_verification(verification) => verification.date
+    :watch(visit) => answered_on(visit)
+    :check_in(visit) => counted_date(visit.date, visit.today)
+    :invite(invite) => counted_date(invite.date, invite.today)
+    :accept_invitation(reply) => counted_date(reply.date, reply.today)
+    :declare_move(move) => counted_date(move.date, move.today)
+    :record_verification(verification) => counted_date(verification.date, verification.today)
     else => none
   }
 }
@@ -41,10 +42,11 @@ spec fn clears(event: Event, outcome: Outcome, warning: Warning, policy: Policy)
   match event {
     :remove_member(leaver) => leaver.member == warning.person and outcome is :done
     :watch(visit) | :check_in(visit) => visit.device == warning.device and match outcome {
-      :checked_in(true) | :answered(:allow(Allowed { basis: :home | :second_home, .. })) =>
-        time.days_between(visit.date, warning.date) <= policy.tie_days
+      :checked_in(true) | :answered(:allow(Allowed { basis: :home | :second_home, .. })) => date_of(
+        event, outcome,
+      ) is some(date) and time.days_between(date, warning.date) <= policy.tie_days
       :answered(:allow(Allowed { basis: :travel_day, .. })) =>
-        visit.member == warning.person and visit.date >= warning.date
+        visit.member == warning.person and answered_on(visit) >= warning.date
       else => false
     }
     else => false
@@ -79,7 +81,7 @@ spec fn follows_a_warning(history: [Event], outcomes: [Outcome], at: Int, policy
   }
 
   stands(history, outcomes, at, warning, policy)
-    and time.days_between(warning.date, visit.date) > policy.grace_days
+    and time.days_between(warning.date, answered_on(visit)) > policy.grace_days
 }
 
 // The rest ties the log to the household, for the proof.
@@ -114,7 +116,7 @@ spec fn keeps_warnings(
           is_member: refused.reason != :not_a_member,
           date: refused.warned_on,
         })
-        and time.days_between(refused.warned_on, visit.date) > after.policy.grace_days
+        and time.days_between(refused.warned_on, answered_on(visit)) > after.policy.grace_days
     } else {
       true
     })

@@ -1,9 +1,31 @@
 // The library has no clock, so the dates that it's given are all that it knows of the time.
 part of household
 
+// The date that an event counts as. It may have happened before today, but not after.
+internal fn counted_date(date: Date, today: Date?) -> Date {
+  claim result == if today is some(limit) and date > limit { limit } else { date }
+
+  min(date, today else date)
+}
+
+// An attempt to watch is being answered now, so it counts as today's.
+internal fn Visit.as_watched(self) -> Visit {
+  claim result.date == (@today else @date) and result.today is none
+  claim result.member == @member and result.device == @device and result.network == @network
+
+  Visit { ..self, date: @today else @date, today: none }
+}
+
 // True once the household has seen this date, or a later one.
 pub spec fn Household.has_reached(self, date: Date) -> Bool {
   @latest_date is some(latest) and time.days_between(date, latest) >= 0
+}
+
+// True if a call that counts as dated `date` has recorded no later date.
+spec fn Household.adds_nothing_after(self, before: Household, date: Date) -> Bool {
+  every day: Date {
+    if before.has_nothing_after(day) and date <= day { @has_nothing_after(day) }
+  }
 }
 
 // True if the household has recorded no date after this day. Only a pass may be for a later one.
@@ -25,21 +47,37 @@ spec fn is_by(date: Date?, day: Date) -> Bool {
 }
 
 // What the date must be by now, when an event with this date arrives. It's later for a late event.
-fn Household.today(self, date: Date) -> Date {
+fn Household.date_reached(self, date: Date) -> Date {
+  claim every day: Date {
+    if @has_nothing_after(day) and date <= day { result <= day }
+  }
+
   latest = @latest_date else @newest_date_on_record() else return date
   if time.days_between(date, latest) > 0 { latest } else { date }
 }
 
 // Stands in for the latest date, in a household that was saved without one.
 fn Household.newest_date_on_record(self) -> Date? {
+  claim every day: Date {
+    if @has_nothing_after(day) { is_by(result, day) }
+  }
+
   var dates = [@moved_on, @home_seen_on].filter_map(date => date)
   dates.append(@invitations.map((_, invitation) => invitation.sent_on))
   dates.append(@ties.map((_, tie) => tie.checked_in_on))
   dates.append(@warnings.values())
   dates.append(@verifications.map(passed => passed.date))
-  for _, spent in @travel_dates { dates.append(spent.keys()) }
+  for _, spent in @travel_dates {
+    invariant every day: Date {
+      if @has_nothing_after(day) {
+        every date in dates { date <= day }
+      }
+    }
+
+    dates.append(spent.keys())
+  }
 
   dates.max()
 }
 
-fn Household.note_date(edit self, date: Date) { @latest_date = @today(date) }
+fn Household.note_date(edit self, date: Date) { @latest_date = @date_reached(date) }

@@ -16,12 +16,15 @@ pub fn Household.has_ever_joined(self, person: MemberId) -> Bool {
 fn Household.is_full(self) -> Bool { @members.size >= @policy.max_members }
 
 // An invitation replaces the person's last one, unless that's newer. It doesn't hold a place.
-pub fn Household.invite(edit self, person: MemberId, role: Role, date: Date) fails Rejection {
-  spec is_late = (old @invitations).get(person) is some(last) and last.sent_on > date
+pub fn Household.invite(edit self, person: MemberId, role: Role, date: Date, today: Date? = none)
+    fails Rejection {
+  spec day = counted_date(date, today)
+  spec is_late = (old @invitations).get(person) is some(last) and last.sent_on > day
 
+  claim @adds_nothing_after(old self, day)
   claim fails == (@is_member(person) or @is_full() or is_late)
   claim if succeeds {
-    @has_reached(date) and @invitations.get(person) == Invitation { role, sent_on: date }
+    @has_reached(day) and @invitations.get(person) == Invitation { role, sent_on: day }
   }
 
   claim every other: MemberId {
@@ -30,12 +33,14 @@ pub fn Household.invite(edit self, person: MemberId, role: Role, date: Date) fai
 
   if @is_member(person) { fail Rejection.already_a_member }
   if @is_full() { fail Rejection.household_full }
-  if @invitations.get(person) is some(last) and last.sent_on > date {
+
+  sent_on = counted_date(date, today)
+  if @invitations.get(person) is some(last) and last.sent_on > sent_on {
     fail Rejection.has_newer_invitation
   }
 
-  @note_date(date)
-  @invitations[person] = Invitation { role, sent_on: date }
+  @note_date(sent_on)
+  @invitations[person] = Invitation { role, sent_on }
 }
 
 fn Household.obstacle_to_joining(self, person: MemberId, date: Date) -> Rejection? {
@@ -47,11 +52,14 @@ fn Household.obstacle_to_joining(self, person: MemberId, date: Date) -> Rejectio
   if age > @policy.invitation_days { :invitation_expired } else { none }
 }
 
-pub fn Household.accept_invitation(edit self, person: MemberId, date: Date) fails Rejection {
+pub fn Household.accept_invitation(edit self, person: MemberId, date: Date, today: Date? = none)
+    fails Rejection {
+  spec day = counted_date(date, today)
+
   // Only someone with an unexpired invitation joins, in the role that it gave, and it's used up.
   claim if succeeds {
     (old @invitations).get(person) is some(invitation)
-      and time.days_between(invitation.sent_on, date) <= @policy.invitation_days
+      and time.days_between(invitation.sent_on, day) <= @policy.invitation_days
       and @members.get(person) == Member { role: invitation.role }
       and not @invitations.has(person)
   }
@@ -62,7 +70,7 @@ pub fn Household.accept_invitation(edit self, person: MemberId, date: Date) fail
 
   // An invitation is good for all of its days, while there's a place.
   claim if (old @invitations).get(person) is some(invitation)
-      and time.days_between(invitation.sent_on, date) <= @policy.invitation_days
+      and time.days_between(invitation.sent_on, day) <= @policy.invitation_days
       and not (old self).is_member(person)
       and (old @members).size < @policy.max_members {
     succeeds
@@ -72,13 +80,15 @@ pub fn Household.accept_invitation(edit self, person: MemberId, date: Date) fail
     other == person or @invitations.get(other) == (old @invitations).get(other)
   }
 
-  claim succeeds == ((old self).obstacle_to_joining(person, date) is none)
+  claim succeeds == ((old self).obstacle_to_joining(person, day) is none)
+  claim @adds_nothing_after(old self, day)
   claim identical(@former_members, old @former_members)
-  claim if succeeds { not (old self).is_member(person) and @has_reached(date) }
+  claim if succeeds { not (old self).is_member(person) and @has_reached(day) }
 
-  if @obstacle_to_joining(person, date) is some(rejection) { fail rejection }
+  accepted_on = counted_date(date, today)
+  if @obstacle_to_joining(person, accepted_on) is some(rejection) { fail rejection }
 
-  @note_date(date)
+  @note_date(accepted_on)
   invitation = @invitations.swap_remove(person) else panic("no invitation is an obstacle")
   @members[person] = Member { role: invitation.role }
   @forget_warnings(person)

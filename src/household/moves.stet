@@ -2,31 +2,37 @@
 part of household
 
 // Devices that are tied to the old home keep their tie days, so nobody is cut off while packing.
-pub fn Household.declare_move(edit self, network: Network, date: Date) fails Rejection {
+pub fn Household.declare_move(edit self, network: Network, date: Date, today: Date? = none)
+    fails Rejection {
+  spec day = counted_date(date, today)
+
   claim if succeeds {
     identical(self, Household {
       ..old self,
       home: network,
-      moved_on: date,
-      home_seen_on: date,
+      moved_on: day,
+      home_seen_on: day,
       latest_date: @latest_date,
     })
   }
 
-  claim if succeeds { @has_reached(date) }
+  claim if succeeds { @has_reached(day) }
+  claim @adds_nothing_after(old self, day)
 
   spec is_too_soon =
-    old @moved_on is some(last) and time.days_between(last, date) < (old @policy).days_between_moves
+    old @moved_on is some(last) and time.days_between(last, day) < (old @policy).days_between_moves
 
   claim fails == (network == old @home or is_too_soon)
 
   if network == @home { fail Rejection.already_a_home }
-  if not @may_move(date) { fail Rejection.moved_too_recently }
 
-  @note_date(date)
+  moved_on = counted_date(date, today)
+  if not @may_move(moved_on) { fail Rejection.moved_too_recently }
+
+  @note_date(moved_on)
   @home = network
-  @moved_on = date
-  @home_seen_on = date
+  @moved_on = moved_on
+  @home_seen_on = moved_on
 }
 
 fn Household.may_move(self, date: Date) -> Bool {

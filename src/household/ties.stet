@@ -30,6 +30,8 @@ pub spec fn Household.would_tie(self, visit: Visit, device: DeviceId, date: Date
 
 // Returns true if the member is at one of their homes, and then ties the device to it.
 pub fn Household.check_in(edit self, visit: Visit) -> Bool {
+  spec counted = Visit { ..visit, date: counted_date(visit.date, visit.today) }
+
   claim result
     == (@is_member(visit.member)
       and (visit.network == @home or @second_home_of(visit.member) == visit.network))
@@ -41,31 +43,30 @@ pub fn Household.check_in(edit self, visit: Visit) -> Bool {
   })
 
   claim if result {
-    @is_tied(visit.device, visit.date)
+    @is_tied(visit.device, counted.date)
   } else {
     identical(self, Household { ..old self, latest_date: @latest_date })
   }
 
-  claim @has_reached(visit.date)
-  claim if result { @has_come_home(visit) }
+  claim @has_reached(counted.date)
+  claim @adds_nothing_after(old self, counted.date)
+  claim if result { @has_come_home(counted) }
 
   // It ties this device for `tie_days`, and never shortens a tie, even if it arrives late.
   claim every device: DeviceId, date: Date {
     @is_tied(device, date)
-      == ((old self).is_tied(device, date) or (result and @would_tie(visit, device, date)))
+      == ((old self).is_tied(device, date) or (result and @would_tie(counted, device, date)))
   }
 
-  @note_date(visit.date)
+  date = counted_date(visit.date, visit.today)
+  @note_date(date)
   if not @is_at_home(visit) { return false }
 
-  if visit.network == @home {
-    @home_seen_on = max(@home_seen_on else visit.date, visit.date)
-  }
+  if visit.network == @home { @home_seen_on = max(@home_seen_on else date, date) }
 
-  is_late =
-    @ties.get(visit.device) is some(tie) and time.days_between(tie.checked_in_on, visit.date) < 0
+  is_late = @ties.get(visit.device) is some(tie) and time.days_between(tie.checked_in_on, date) < 0
   if not is_late {
-    @ties[visit.device] = Tie { home: visit.network, checked_in_on: visit.date }
+    @ties[visit.device] = Tie { home: visit.network, checked_in_on: date }
   }
 
   true

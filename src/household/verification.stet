@@ -14,35 +14,34 @@ pub spec fn Household.has_verified(self, visit: Visit) -> Bool {
 // that date. It doesn't extend the grace period. A removed member may use their grace period in
 // this way too, but a stranger may not.
 pub fn Household.record_verification(edit self, verification: Verification) fails Rejection {
+  spec day = counted_date(verification.date, verification.today)
+
   // Verifying is open for the whole grace period to anyone who has ever joined.
   spec is_in_grace = (old self).warned_on(verification.member, verification.device) is some(date)
-    and time.days_between(date, verification.date) <= (old @policy).grace_days
+    and time.days_between(date, day) <= (old @policy).grace_days
 
   claim succeeds == (is_in_grace and (old self).has_ever_joined(verification.member))
-  claim if succeeds { @has_reached(verification.date) }
+  claim if succeeds { @has_reached(day) }
+  claim @adds_nothing_after(old self, day)
   claim identical(self, Household {
     ..old self,
     verifications: @verifications,
     latest_date: @latest_date,
   })
 
-  spec passed = Verified {
-    date: verification.date,
-    member: verification.member,
-    device: verification.device,
-  }
+  spec passed = Verified { date: day, member: verification.member, device: verification.device }
 
   claim every other: Verified {
     @verifications.has(other) == ((old @verifications).has(other) or (succeeds and other == passed))
   }
 
-  if not @has_ever_joined(verification.member) { fail Rejection.not_a_member }
+  Verification { member, device, .. } = verification
+  date = counted_date(verification.date, verification.today)
+  if not @has_ever_joined(member) { fail Rejection.not_a_member }
 
-  warned_on =
-    @warned_on(verification.member, verification.device) else fail Rejection.nothing_to_verify
-  if @grace_days_left(warned_on, verification.date) is none { fail Rejection.grace_has_ended }
+  warned_on = @warned_on(member, device) else fail Rejection.nothing_to_verify
+  if @grace_days_left(warned_on, date) is none { fail Rejection.grace_has_ended }
 
-  @note_date(verification.date)
-  Verification { date, member, device, .. } = verification
+  @note_date(date)
   @verifications.add(Verified { date, member, device })
 }

@@ -2,7 +2,9 @@
 part of household
 
 // Answers any attempt by anyone. The attempt also counts as a check-in.
-pub fn Household.watch(edit self, visit: Visit) -> Answer {
+pub fn Household.watch(edit self, attempt: Visit) -> Answer {
+  spec visit = attempt.as_watched()
+
   // A refusal needs a warning that stood before this attempt, and whose grace period has ended.
   claim if result is :refuse(refused) {
     (old self).warned_on(visit.member, visit.device) == refused.warned_on
@@ -31,6 +33,7 @@ pub fn Household.watch(edit self, visit: Visit) -> Answer {
   }
 
   claim @has_reached(visit.date)
+  claim @adds_nothing_after(old self, visit.date)
   claim identical(@members, old @members)
   claim if result is :verify(Warned { reason, .. }) | :refuse(Refused { reason, .. }) {
     (reason == :not_a_member) == not @is_member(visit.member)
@@ -120,7 +123,8 @@ pub fn Household.watch(edit self, visit: Visit) -> Answer {
     allowed.travel_days_left == @travel_days_left(visit.member, visit.date.year)
   }
 
-  if @admit(visit) is some(basis) { @allow(visit, basis) } else { @challenge(visit) }
+  watched = attempt.as_watched()
+  if @admit(watched) is some(basis) { @allow(watched, basis) } else { @challenge(watched) }
 }
 
 // Answers a visit that wasn't admitted.
@@ -160,7 +164,8 @@ fn Household.challenge(edit self, visit: Visit) -> Answer {
   } else {
     result is :verify(warned)
       and warned.grace_days_left == @policy.grace_days
-      and @warnings.get(@addressee(visit.member, visit.device)) == (old self).today(visit.date)
+      and @warnings.get(@addressee(visit.member, visit.device))
+        == (old self).date_reached(visit.date)
   }
 
   reason = @reason(visit)
@@ -172,7 +177,7 @@ fn Household.challenge(edit self, visit: Visit) -> Answer {
   }
 
   warned_on = @warned_on(visit.member, visit.device) else {
-    @warnings[@addressee(visit.member, visit.device)] = @today(visit.date)
+    @warnings[@addressee(visit.member, visit.device)] = @date_reached(visit.date)
     return :verify(Warned { reason, remedy, then, grace_days_left: @policy.grace_days })
   }
 
