@@ -1,0 +1,93 @@
+#!/bin/sh
+# A yearly limit on the dates on which a person may verify.
+set -eu
+
+# The demo's household, with these days of grace and verified days.
+set_policy() {
+  sed "s/\"grace_days\": 7/\"grace_days\": $1, \"verified_days_per_year\": $2/" \
+    "$(dirname "$0")/../demo/household.json" > household.json
+}
+
+# Each event is followed by its outcome, indented.
+check() {
+  cat > exchanges
+  grep -v '^ ' exchanges | "$PROGRAM" household.json > out
+  sed -n 's/^  //p' exchanges | diff - out
+}
+
+set_policy 1 2
+
+# Two devices on a date use one day. With none left, the grace period and the remedy remain.
+check <<'END'
+{"event":"watch","date":"2027-05-01","member":"ann","device":"tv","network":"inn"}
+  {"result":"verify","reason":"away_from_home","remedy":"get_travel_pass","grace_days_left":1,"verified_days_left":2}
+{"event":"record_verification","date":"2027-05-01","member":"ann","device":"tv"}
+  {"result":"done"}
+{"event":"watch","date":"2027-05-02","member":"ann","device":"tv","network":"inn"}
+  {"result":"verify","reason":"away_from_home","remedy":"get_travel_pass","grace_days_left":0,"verified_days_left":1}
+{"event":"record_verification","date":"2027-05-02","member":"ann","device":"tv"}
+  {"result":"done"}
+{"event":"watch","date":"2027-05-02","member":"ann","device":"tablet","network":"inn"}
+  {"result":"verify","reason":"away_from_home","remedy":"get_travel_pass","grace_days_left":1,"verified_days_left":1}
+{"event":"record_verification","date":"2027-05-02","member":"ann","device":"tablet"}
+  {"result":"done"}
+{"event":"watch","date":"2027-05-02","member":"ann","device":"tablet","network":"inn"}
+  {"result":"allow","basis":"verified","travel_days_left":30}
+{"event":"watch","date":"2027-05-03","member":"ann","device":"tablet","network":"inn"}
+  {"result":"verify","reason":"away_from_home","remedy":"get_travel_pass","grace_days_left":0,"verified_days_left":0}
+{"event":"record_verification","date":"2027-05-03","member":"ann","device":"tablet"}
+  {"result":"rejected","reason":"no_verified_days"}
+{"event":"record_verification","date":"2027-05-03","member":"ann","device":"tv"}
+  {"result":"rejected","reason":"grace_has_ended"}
+{"event":"issue_pass","member":"ann","from":"2027-05-03","through":"2027-05-03"}
+  {"result":"done"}
+{"event":"watch","date":"2027-05-03","member":"ann","device":"tablet","network":"inn"}
+  {"result":"allow","basis":"travel_day","travel_days_left":29}
+END
+
+# Rejoining doesn't refill the days, but a new year does. A stranger has none.
+check <<'END'
+{"event":"invite","date":"2027-12-28","member":"ben","role":"adult"}
+  {"result":"done"}
+{"event":"accept_invitation","date":"2027-12-28","member":"ben"}
+  {"result":"done"}
+{"event":"remove_member","member":"ben"}
+  {"result":"done"}
+{"event":"watch","date":"2027-12-28","member":"ben","device":"tv","network":"ash"}
+  {"result":"verify","reason":"not_a_member","remedy":"ask_for_invitation","then":"get_travel_pass","grace_days_left":1,"verified_days_left":2}
+{"event":"record_verification","date":"2027-12-28","member":"ben","device":"tv"}
+  {"result":"done"}
+{"event":"record_verification","date":"2027-12-29","member":"ben","device":"tv"}
+  {"result":"done"}
+{"event":"invite","date":"2027-12-31","member":"ben","role":"adult"}
+  {"result":"done"}
+{"event":"accept_invitation","date":"2027-12-31","member":"ben"}
+  {"result":"done"}
+{"event":"remove_member","member":"ben"}
+  {"result":"done"}
+{"event":"watch","date":"2027-12-31","member":"ben","device":"tv","network":"ash"}
+  {"result":"verify","reason":"not_a_member","remedy":"ask_for_invitation","then":"get_travel_pass","grace_days_left":1,"verified_days_left":0}
+{"event":"record_verification","date":"2027-12-31","member":"ben","device":"tv"}
+  {"result":"rejected","reason":"no_verified_days"}
+{"event":"watch","date":"2028-01-01","member":"ben","device":"tv","network":"ash"}
+  {"result":"verify","reason":"not_a_member","remedy":"ask_for_invitation","then":"get_travel_pass","grace_days_left":0,"verified_days_left":2}
+{"event":"record_verification","date":"2028-01-01","member":"ben","device":"tv"}
+  {"result":"done"}
+{"event":"watch","date":"2028-01-01","member":"ben","device":"tv","network":"ash"}
+  {"result":"allow","basis":"verified","travel_days_left":30}
+{"event":"watch","date":"2028-01-01","member":"zed","device":"box","network":"elm"}
+  {"result":"verify","reason":"not_a_member","remedy":"ask_for_invitation","grace_days_left":1,"verified_days_left":0}
+{"event":"record_verification","date":"2028-01-01","member":"zed","device":"box"}
+  {"result":"rejected","reason":"not_a_member"}
+END
+
+# A limit that doesn't cover one whole grace period is malformed.
+for limit in 7 0 -1; do
+  set_policy 7 $limit
+  code=0
+  echo '{"event":"watch","date":"2027-05-01","member":"ann","device":"tv","network":"elm"}' |
+    "$PROGRAM" household.json > out 2> err || code=$?
+  [ "$code" = 1 ]
+  [ ! -s out ]
+  grep -q 'verified_days_per_year.*more than grace_days' err
+done
