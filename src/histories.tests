@@ -21,7 +21,14 @@ type Place = elm | oak | inn
 type Days = Int where 0 <= it <= 3
 type PassDays = Int where 0 <= it <= 4  // A pass for 0 days ends before it starts.
 
-data Limits { tie: Days, grace: Days, travel: Days, moves: Days, has_spare_place: Bool }
+data Limits {
+  tie: Days,
+  grace: Days,
+  travel: Days,
+  moves: Days,
+  has_spare_place: Bool,
+  spare_verified: Days?,  // The verified days beyond one grace period, if there's a limit.
+}
 
 type Action =
   | watch
@@ -67,6 +74,7 @@ fn Limits.policy(self) -> Policy {
     travel_days_per_year: @travel,
     max_pass_days: 3,
     days_between_moves: @moves * 3,
+    verified_days_per_year: @spare_verified.map(spare => @grace + 1 + spare),
   }
 }
 
@@ -121,11 +129,25 @@ fn expect_promises_kept(history: [Event], outcomes: [Outcome]) {
   }
 }
 
+// Nobody has verifications accepted on more dates in a year than the policy allows.
+fn expect_verifying_limited(policy: Policy, history: [Event], outcomes: [Outcome]) {
+  limit = policy.verified_days_per_year else return
+  var accepted = Set<(MemberId, Date)>()
+  for at, event in history {
+    (:record_verification(passed), :done) = (as_counted(event), outcomes[at]) else continue
+    accepted.add((passed.member, passed.date))
+    expect accepted.count(
+      ((member, date)) => member == passed.member and date.year == passed.date.year
+    ) <= limit
+  }
+}
+
 fn compare_with_model(limits: Limits, steps: [Step]) -> List<Outcome> {
   var plan = family(limits.policy()), model = Model { policy: limits.policy() }
   history = history_of(steps)
   outcomes = events.replay(edit plan, history)
   expect_promises_kept(history, outcomes)
+  expect_verifying_limited(limits.policy(), history, outcomes)
   for at, event in history { expect outcomes[at] == model.apply(event) }
 
   outcomes
@@ -175,6 +197,7 @@ test "long histories match the model, and reach every basis, reason, remedy and 
       travel: rng.below(4),
       moves: rng.below(4),
       has_spare_place: rng.below(2) == 0,
+      spare_verified: if rng.below(3) == 0 { none } else { rng.below(2) },
     }
 
     var steps = List<Step>()

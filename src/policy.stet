@@ -26,6 +26,12 @@ pub data Policy {
 
   // How many days must pass from one declared move to the next.
   days_between_moves: Size,
+
+  // On how many dates in a calendar year each person may verify, if there's a limit. It has to
+  // cover one whole grace period, which includes the date of its warning.
+  verified_days_per_year: Int? = none,
 }
+  where if verified_days_per_year is some(limit) { limit > grace_days } else { true },
+    "verified_days_per_year must be more than grace_days"
 
 pub Policy is Json
