@@ -12,7 +12,15 @@ pub Answer is Json { tag = :member("result") }
 pub data Allowed { basis: Basis, travel_days_left: Int }
 
 // This is the warning, so the service has to show it. On the last day of grace, 0 days are left.
-pub data Warned { reason: Reason, remedy: Remedy, then: Remedy? = none, grace_days_left: Int }
+pub data Warned {
+  reason: Reason,
+  remedy: Remedy,
+  then: Remedy? = none,
+  grace_days_left: Int,
+
+  // If the policy has a limit, this is above 0 just when verifying would work.
+  verified_days_left: Int? = none,
+}
 
 pub data Refused { reason: Reason, remedy: Remedy, then: Remedy? = none, warned_on: Date }
 

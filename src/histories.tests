@@ -6,7 +6,7 @@ import ./answers { Basis, Reason, Refused, Remedy, Warned }
 import ./events {
   Event, Invite, IssuePass, MemberOnDate, Move, OnDate, OneMember, Outcome, SecondHome,
 }
-import ./fixtures { day, family, pass, remedy_in, visit }
+import ./fixtures { day, family, pass, remedy_in, usual_policy, visit }
 import ./household { Household, Role, Verification, Visit }
 import ./model { Model, as_counted }
 import ./names { DeviceId, MemberId, Network }
@@ -342,6 +342,24 @@ test "a saved household that breaks its limits isn't read" {
     (`"travel_days_per_year":30`, `"travel_days_per_year":0`),
     (`"role":"child"`, `"role":"adult"`),
     (`"member":"kit"`, `"member":"zed"`),
+  )
+  damaged = json.encode(plan).replace(right, wrong)
+  expect json.decode_saved<Household>(damaged) fails json.Error { .. }
+}
+
+test "a saved household that breaks its limit on verified days isn't read" {
+  var plan = family(Policy { ..usual_policy, grace_days: 1, verified_days_per_year: 3 })
+  for on_day in 0..3 {
+    device = DeviceId("tv {on_day}")
+    expect plan.watch(visit(on_day, "ann", device, "inn")) is :verify(_)
+    plan.record_verification(Verification { date: day(on_day), member: "ann", device })
+  }
+
+  (right, wrong) = each(
+    (`"verified_days_per_year":3`, `"verified_days_per_year":2`),
+    (`"grace_days":1`, `"grace_days":3`),
+    (`"2027-01-02","2027-01-03"`, `"2027-01-03"`),
+    (`["ann",2027]`, `["kit",2027]`),
   )
   damaged = json.encode(plan).replace(right, wrong)
   expect json.decode_saved<Household>(damaged) fails json.Error { .. }

@@ -42,6 +42,7 @@ pub type Household {
   pub readonly travel_dates: Map<(MemberId, Year), Set<Date>> = Map(),
   pub readonly warnings: Map<Addressee, Date> = Map(),
   verifications: Set<Verified> = Set(),
+  verified_dates: Map<(MemberId, Year), Set<Date>> = Map(),  // Kept only if there's a limit.
   pub readonly latest_date: Date? = none,  // Of any watch, check-in or accepted change.
 }
   claim @members.has(@owner) and @members.size <= @policy.max_members
@@ -49,6 +50,17 @@ pub type Household {
   // Only someone who has joined can have passed a verification.
   claim every passed in @verifications {
     @members.has(passed.member) or @former_members.has(passed.member)
+  }
+
+  // Under a limit, every verification uses a verified day, and nobody uses more than a year's.
+  claim every passed in @verifications {
+    @policy.verified_days_per_year is none
+      or (@verified_dates.get((passed.member, passed.date.year)) is some(dates)
+        and dates.has(passed.date))
+  }
+
+  claim every _, dates in @verified_dates {
+    @policy.verified_days_per_year is some(limit) and dates.size <= limit
   }
 
   // Only a child has a second home.
@@ -119,6 +131,7 @@ pub type Household {
   claim every pub method except [check_in, watch] { identical(@ties, old @ties) }
   claim every pub method except [record_verification] {
     identical(@verifications, old @verifications)
+      and identical(@verified_dates, old @verified_dates)
   }
 
   // A rejected change does nothing.
@@ -168,6 +181,7 @@ pub fn Household.new(policy: Policy, owner: MemberId, home: Network) -> Househol
     and result.travel_dates.is_empty()
     and result.warnings.is_empty()
     and result.verifications.is_empty()
+    and result.verified_dates.is_empty()
 
   var members = Map<MemberId, Member>()
   members[owner] = Member { role: :adult }

@@ -194,10 +194,23 @@ fn Model.warned_on(self, person: MemberId, device: DeviceId) -> Date? {
   }
 }
 
+fn Model.verified_days_left(self, person: MemberId, date: Date) -> Int? {
+  limit = try @policy.verified_days_per_year
+  if not @ever_joined.has(person) { return 0 }
+
+  others = @verifications.filter(
+    passed => passed.member == person and passed.date.year == date.year and passed.date != date
+  )
+  limit - Set.of(others.map(passed => passed.date)).size
+}
+
 fn Model.verify(edit self, passed: Verification) {
   if not @ever_joined.has(passed.member) { fail Rejection.not_a_member }
   warned_on = @warned_on(passed.member, passed.device) else fail Rejection.nothing_to_verify
   if not is_within(@policy.grace_days, warned_on, passed.date) { fail Rejection.grace_has_ended }
+  if @verified_days_left(passed.member, passed.date) is some(left) and left < 1 {
+    fail Rejection.no_verified_days
+  }
 
   @verifications.push(passed)
   @dates.push(passed.date)
@@ -314,10 +327,17 @@ fn Model.watch(edit self, visit: Visit) -> Answer {
   reason = @reason(visit)
   remedy = @remedy(visit)
   then = @second_step(visit)
+  verified_days_left = @verified_days_left(member, date)
   warned_on = @warned_on(member, device) else {
     edit warnings = if @members.has(member) { @member_warnings } else { @outsider_warnings }
     warnings.push(Visit { ..visit, date: @dates.max() else panic("this visit is among them") })
-    return :verify(Warned { reason, remedy, then, grace_days_left: @policy.grace_days })
+    return :verify(Warned {
+      reason,
+      remedy,
+      then,
+      grace_days_left: @policy.grace_days,
+      verified_days_left,
+    })
   }
 
   elapsed = max(date, warned_on).day_number() - warned_on.day_number()
@@ -326,6 +346,12 @@ fn Model.watch(edit self, visit: Visit) -> Answer {
   } else if @verifications.has(Verification { date, member, device }) {
     :allow(Allowed { basis: :verified, travel_days_left: @days_left(visit) })
   } else {
-    :verify(Warned { reason, remedy, then, grace_days_left: @policy.grace_days - elapsed })
+    :verify(Warned {
+      reason,
+      remedy,
+      then,
+      grace_days_left: @policy.grace_days - elapsed,
+      verified_days_left,
+    })
   }
 }

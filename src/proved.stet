@@ -57,15 +57,28 @@ pub fn remedy_restores_access(take plan: Household, visit: Visit, role: Role) ->
   plan.watch(visit) is :allow(allowed) and allowed.basis != :verified
 }
 
-// Anyone who has ever joined can verify when they're asked to, and can then watch.
+// Someone who's asked to verify can do so, and then watch, just if they're told that they have a
+// verified day left. With no limit, that's anyone who has ever joined.
 pub fn verifying_restores_access(take plan: Household, visit: Visit) -> Bool {
   claim succeeds and result
 
-  if plan.watch(visit) is not :verify(_) or not plan.has_ever_joined(visit.member) { return true }
+  :verify(warned) = plan.watch(visit) else return true
+  if (warned.verified_days_left is none) != (plan.policy.verified_days_per_year is none) {
+    return false
+  }
+
+  should_work = if warned.verified_days_left is some(left) {
+    left > 0
+  } else {
+    plan.has_ever_joined(visit.member)
+  }
 
   Visit { date, member, device, .. } = visit.as_watched()
-  plan.record_verification(Verification { date, member, device, today: visit.today })
-  plan.watch(visit) is :allow(_)
+  plan.record_verification(Verification { date, member, device, today: visit.today }) catch _ {
+    return not should_work
+  }
+
+  should_work and plan.watch(visit) is :allow(_)
 }
 
 // The rest are about a household that has no date after the service's, as `events.replay` claims.

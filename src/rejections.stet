@@ -18,3 +18,4 @@ pub type Rejection =
   | moved_too_recently
   | nothing_to_verify
   | grace_has_ended
+  | no_verified_days

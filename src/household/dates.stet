@@ -40,6 +40,9 @@ pub spec fn Household.has_nothing_after(self, day: Date) -> Bool {
     and (every _, dates in @travel_dates {
       every date in dates { date <= day }
     })
+    and (every _, dates in @verified_dates {
+      every date in dates { date <= day }
+    })
 }
 
 spec fn is_by(date: Date?, day: Date) -> Bool {

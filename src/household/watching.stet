@@ -84,6 +84,10 @@ pub fn Household.watch(edit self, attempt: Visit) -> Answer {
       and ((old self).warned_on(visit.member, visit.device) is none or not @has_verified(visit))
   }
 
+  claim if result is :verify(warned) {
+    warned.verified_days_left == @verified_days_left(visit.member, visit.date)
+  }
+
   // Verifying is no use once the grace period has ended, and it's all that lets in a former member.
   claim if basis is not none and not @is_member(visit.member) { basis == :verified }
   claim if (old self).warned_on(visit.member, visit.device) is some(date)
@@ -151,6 +155,10 @@ fn Household.challenge(edit self, visit: Visit) -> Answer {
     @is_way_back(visit, remedy, then)
   }
 
+  claim if result is :verify(warned) {
+    warned.verified_days_left == @verified_days_left(visit.member, visit.date)
+  }
+
   claim if (old self).warned_on(visit.member, visit.device) is some(date) {
     identical(@warnings, old @warnings) and match result {
       :refuse(refused) =>
@@ -176,9 +184,16 @@ fn Household.challenge(edit self, visit: Visit) -> Answer {
     none
   }
 
+  verified_days_left = @verified_days_left(visit.member, visit.date)
   warned_on = @warned_on(visit.member, visit.device) else {
     @warnings[@addressee(visit.member, visit.device)] = @date_reached(visit.date)
-    return :verify(Warned { reason, remedy, then, grace_days_left: @policy.grace_days })
+    return :verify(Warned {
+      reason,
+      remedy,
+      then,
+      grace_days_left: @policy.grace_days,
+      verified_days_left,
+    })
   }
 
   grace_days_left = @grace_days_left(warned_on, visit.date)
@@ -187,7 +202,7 @@ fn Household.challenge(edit self, visit: Visit) -> Answer {
   verification = Verified { date: visit.date, member: visit.member, device: visit.device }
   if @verifications.has(verification) { return @allow(visit, :verified) }
 
-  :verify(Warned { reason, remedy, then, grace_days_left })
+  :verify(Warned { reason, remedy, then, grace_days_left, verified_days_left })
 }
 
 fn Household.allow(self, visit: Visit, basis: Basis) -> Answer {
