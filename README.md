@@ -19,6 +19,12 @@ The first line that applies gives the answer. The first three are only for curre
 A late event is judged by its own date, but by the present members, homes and ties. A warning that
 it gives is dated by the latest event that the household has had.
 
+The policy may have `verified_days_per_year`, which has to be more than `grace_days`. A person then
+uses one verified day for each date on which they verify, and each `verify` answer ends with
+`verified_days_left`: the limit, less the other dates that they've used in that calendar year, or 0
+for someone who never joined. At 0, verifying is rejected as `no_verified_days`, but the answer
+stays `verify` until the grace period ends, and its remedy still works.
+
 ## Give today's date
 Devices have bad clocks, so **a service should give `today` with every event**. It's the service's
 own date as it handles the event.
@@ -107,8 +113,12 @@ event's date here is the one that it counts as.
   counts as tied on every date up to `tie_days` after that one, including all earlier dates.
   `tied_devices` lists just those that are tied.
 - The steps that an answer names are accepted, and the same attempt is then allowed, if they're
-  taken on its date with nothing in between. Anyone who has ever joined can verify when they're
-  asked to, and can then watch. That counts only for the same viewer, device and date.
+  taken on its date with nothing in between.
+- Someone who's asked to verify can do so for that date, and then watch, just if they're told that
+  they have a verified day left. With no limit, that's anyone who has ever joined. It counts only
+  for the same viewer, device and date.
+- Nobody has verifications accepted on more dates in a calendar year than `verified_days_per_year`,
+  whatever else happens in between. Only their first accepted verification on a date uses a day.
 - Nobody who has never joined is allowed. After the owner, the only way to join is to accept an
   invitation that was sent and hasn't expired, and the only way out is to be removed. Until it's
   used or withdrawn, an invitation can be accepted on any of its days, if there's a place.
@@ -135,7 +145,7 @@ project, and the command's input and output have tests of their own.
 
 ## What's checked as it runs
 Ids, dates and the policy are checked as they're read. So is a saved household: that it has its
-owner, keeps its limits on members and travel days, gives only children second homes, and has
-verifications only for people who have joined.
+owner, keeps its limits on members, travel days and verified days, gives only children second homes,
+and has verifications only for people who have joined, each counted toward any limit.
 
 NOTES.md has the open questions and the smaller rules.

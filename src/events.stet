@@ -14,6 +14,7 @@ part events/dates
 part events/passes
 part events/promises
 part events/second_homes
+part events/verifications
 part events/warnings
 
 pub type Event =
@@ -59,6 +60,7 @@ pub fn apply(edit plan: Household, event: Event) -> Outcome {
   claim can_keep_promise(plan, event, result)
   claim keeps_passes(old plan, event, result, plan)
   claim keeps_second_homes(old plan, event, result, plan)
+  claim keeps_verifications(old plan, event, result, plan)
 
   match event {
     :watch(visit) => return :answered(plan.watch(visit))
@@ -115,6 +117,9 @@ pub fn replay(edit plan: Household, history: [Event]) -> List<Outcome> {
     every at in 0..history.size { follows_a_pass(history, result, at) }
   }
 
+  // No accepted verification is forgotten, so each counts toward its year's limit.
+  claim every at in 0..history.size { has_on_record(plan, history[at], result[at]) }
+
   var outcomes = List<Outcome>()
   for done, event in history {
     invariant outcomes.size == done and plan.policy == (old plan).policy
@@ -153,6 +158,8 @@ pub fn replay(edit plan: Household, history: [Event]) -> List<Outcome> {
     invariant if starts_without_travel {
       every at in 0..done { follows_a_pass(history, outcomes, at) }
     }
+
+    invariant every at in 0..done { has_on_record(plan, history[at], outcomes[at]) }
 
     outcomes.push(apply(edit plan, event))
   }

@@ -26,6 +26,17 @@ fn Household.verified_days_used(self, person: MemberId, year: Year) -> Size {
 // Returns none if there's no limit. This date isn't counted against them, since verifying on it
 // again is free.
 fn Household.verified_days_left(self, person: MemberId, date: Date) -> Int? {
+  spec other_dates = if @verified_dates.get((person, date.year)) is some(dates) {
+    dates.keys().count(other => other != date)
+  } else {
+    0
+  }
+
+  claim match @policy.verified_days_per_year {
+    none => result is none
+    some(limit) => result == if @has_ever_joined(person) { limit - other_dates } else { 0 }
+  }
+
   limit = try @policy.verified_days_per_year
   if not @has_ever_joined(person) { return 0 }
 
@@ -95,4 +106,16 @@ pub fn Household.record_verification(edit self, verification: Verification) fail
   }
 
   @verifications.add(Verified { date, member, device })
+}
+
+// Nobody has verified on more dates in a year than the policy allows.
+pub proof fn verifying_has_an_end(plan: Household, person: MemberId, year: Year, dates: Set<Date>) {
+  require every date in dates { date.year == year and plan.has_verified_on(person, date) }
+
+  claim if plan.policy.verified_days_per_year is some(limit) { dates.size <= limit }
+
+  if plan.policy.verified_days_per_year is not none
+      and plan.verified_dates.get((person, year)) is some(used) {
+    pigeonhole(dates.keys(), date => date, used.keys())
+  }
 }
