@@ -20,3 +20,26 @@ awk 'BEGIN {
 [ "$(grep -c '"allow"' out)" -eq $((50 * 20 * 30)) ]
 [ "$(grep -c '"verify"' out)" -eq $((50 * 20 * 8)) ]
 [ "$(grep -c '"refuse"' out)" -eq $((50 * 20 * (12 * 28 - 38))) ]
+
+# The same years with no passes. Every clock is wrong, each date has new devices, and every attempt
+# comes with a verification, under a limit of 100 verified days.
+sed 's/"grace_days": 7/&, "verified_days_per_year": 100/' "$(dirname "$0")/../demo/household.json" \
+  > household.json
+awk 'BEGIN {
+  for (year = 2000; year < 2050; year++)
+    for (month = 1; month <= 12; month++)
+      for (day = 1; day <= 28; day++)
+        for (device = 0; device < 5; device++) {
+          today = sprintf("%d-%02d-%02d", year, month, day)
+          who = "\"date\":\"2072-03-01\",\"today\":\"" today "\",\"member\":\"ann\"," \
+            "\"device\":\"" today " " device "\""
+          print "{\"event\":\"watch\"," who ",\"network\":\"inn\"}"
+          print "{\"event\":\"record_verification\"," who "}"
+        }
+}' > events
+
+"$PROGRAM" household.json events > out
+
+[ "$(grep -c '"done"' out)" -eq $((50 * 5 * 100)) ]
+[ "$(grep -c '"verified_days_left":0' out)" -eq $((50 * 5 * (12 * 28 - 100))) ]
+[ "$(grep -c '"no_verified_days"' out)" -eq $((50 * 5 * (12 * 28 - 100))) ]
