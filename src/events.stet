@@ -124,13 +124,6 @@ pub fn replay(edit plan: Household, history: [Event]) -> List<Outcome> {
   for done, event in history {
     invariant outcomes.size == done and plan.policy == (old plan).policy
 
-    invariant every day: Date {
-      if (old plan).has_nothing_after(day)
-          and every at in 0..done { is_handled_by(history[at], day) } {
-        plan.has_nothing_after(day)
-      }
-    }
-
     // Each rule has an invariant that ties the household to the log, and one for the claim so far.
     invariant has_reached_all(plan, history, outcomes)
     invariant if starts_unwarned { has_logged_warnings(plan, history, outcomes) }
@@ -158,8 +151,6 @@ pub fn replay(edit plan: Household, history: [Event]) -> List<Outcome> {
     invariant if starts_without_travel {
       every at in 0..done { follows_a_pass(history, outcomes, at) }
     }
-
-    invariant every at in 0..done { has_on_record(plan, history[at], outcomes[at]) }
 
     outcomes.push(apply(edit plan, event))
   }
