@@ -53,7 +53,7 @@ Each has the answer that the program gives today.
 - A check-in away from home warns nobody and spends nothing.
 - A device with a new id gets a new grace period, so the service's ids have to be stable.
 - A removed member is warned anew at their next attempt, however much later that is, and may verify
-  and watch during that grace period. Someone who never joined can't verify.
+  and watch during that grace period, within any limit. Someone who never joined can't verify.
 - The allowance is for each member and calendar year. It doesn't carry over, and leaving and
   rejoining doesn't refill it. A pass can't be canceled, but costs nothing unless it's used.
 - An invitation doesn't hold a place. Removing someone who's only invited withdraws the invitation.

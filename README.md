@@ -35,9 +35,9 @@ own date as it handles the event.
 - It does nothing else. A pass or a listing may still be for the future.
 
 An event without `today` is believed, and so is a wrong `today`. One such date that's far ahead puts
-off the household's new refusals until then, and can keep a device tied or block a move. One that's
-behind can backdate a warning. Dates already recorded stay, so to mend a household, replay its log
-with the right ones.
+off the household's new refusals until then, and can keep a device tied, block a move or get that
+attempt refused. One that's behind can backdate a warning. Dates already recorded stay, so to mend a
+household, replay its log with the right ones.
 
 ## The command
     stet build
@@ -127,7 +127,7 @@ event's date here is the one that it counts as.
   is rejected. A rejected change does nothing.
 
 The proofs stop at the dates that the library is given. They can't show that a warning was seen, or
-that `today` was the real date. Where they speak of earlier events, they start from a new household.
+that a date was the real one. Where they speak of earlier events, they start from a new household.
 A saved one is trusted to be what was saved, apart from the checks below.
 
 ## What's only tested

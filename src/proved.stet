@@ -1,5 +1,5 @@
 // Rules that take several calls to state. These functions exist for their claims, and the tests run
-// them too.
+// those about remedies and verifying too.
 import time { Date }
 import ./answers { Remedy }
 import ./household { Household, Pass, Role, Verification, Visit }

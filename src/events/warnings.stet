@@ -42,9 +42,10 @@ spec fn clears(event: Event, outcome: Outcome, warning: Warning, policy: Policy)
   match event {
     :remove_member(leaver) => leaver.member == warning.person and outcome is :done
     :watch(visit) | :check_in(visit) => visit.device == warning.device and match outcome {
-      :checked_in(true) | :answered(:allow(Allowed { basis: :home | :second_home, .. })) => date_of(
-        event, outcome,
-      ) is some(date) and time.days_between(date, warning.date) <= policy.tie_days
+      :checked_in(true) =>
+        time.days_between(counted_date(visit.date, visit.today), warning.date) <= policy.tie_days
+      :answered(:allow(Allowed { basis: :home | :second_home, .. })) =>
+        time.days_between(answered_on(visit), warning.date) <= policy.tie_days
       :answered(:allow(Allowed { basis: :travel_day, .. })) =>
         visit.member == warning.person and answered_on(visit) >= warning.date
       else => false

@@ -49,7 +49,6 @@ fn Household.verified_days_left(self, person: MemberId, date: Date) -> Int? {
 // this way too, but a stranger may not.
 pub fn Household.record_verification(edit self, verification: Verification) fails Rejection {
   spec day = counted_date(verification.date, verification.today)
-
   spec person = verification.member
 
   // Verifying is open for the whole grace period to anyone who has ever joined, while they have a
