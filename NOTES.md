@@ -3,17 +3,12 @@
 ## Open questions
 Each has the answer that the program gives today.
 
-- **Should a verification from a device whose clock is slow count as today's?** It doesn't, since an
-  earlier date stands. But the watch that asked for it counted as today's, so the viewer uses a
-  verified day on the earlier date and is asked again. Rules 6 and 10 hold only if the service dates
-  a verification by its own clock.
-- **Should there be a limit on how early a `date` can be?** There's none, since a slow clock looks
-  like a late event. So a check-in that's dated too early ties its device for too few days, an
-  acceptance can use an invitation that has since expired, and a move can be rejected as too soon,
-  or shorten the wait for the next one.
-- **How does an existing household get `verified_days_per_year`?** It keeps the policy that it was
-  created with, so it has no limit until its log is replayed under the new policy. The verifications
-  in that log then count, and any past the limit are rejected.
+- **Should a check-in from before a release tie the device again, if it arrives after it?** It does,
+  since a release has no date and events take effect in the order that they arrive. The family has
+  to release the device again. Rule 13 holds in that order.
+- **Should an event without `today` be able to take over a place?** It can, since its date is
+  believed. So a new device at home whose clock is far ahead can release one whose tie is really
+  still running. Rule 12 holds by the event's date, and by the real one if the service gives `today`.
 
 ## Rules that must always hold
 1. My device is never refused until I've been warned and my grace period has ended.
@@ -28,10 +23,15 @@ Each has the answer that the program gives today.
 9. Nobody verifies on more dates in a year than the policy allows, however they leave, rejoin,
    travel or change devices.
 10. If I'm told that I have a verified day left, verifying lets me watch.
+11. Under a limit on devices, every tied device holds one member's place, and nobody has more places
+    than the policy allows.
+12. My device never loses a tie that's still running, unless it's released by name or the member
+    whose place it holds is removed.
+13. After a device is released, it doesn't play as tied until it has been home again.
 
 ## Other rules
-- Given `today`, a watch counts as dated then. A check-in, verification, invitation, acceptance or
-  move that's dated after `today` counts as dated `today`. It does nothing else.
+- Given `today`, a watch or a verification counts as dated then. A check-in, invitation, acceptance
+  or move that's dated after `today` counts as dated `today`, and may be any amount early.
 - An event without `today` is believed, and so is a wrong `today`. Dates already recorded stay.
 - The service picks the time zone. It should use one for all of a household's dates.
 - A late event is judged by the present members, homes and ties. So a late watch at a home that has
@@ -46,9 +46,21 @@ Each has the answer that the program gives today.
   device id each gives a new grace period.
 - `no_verified_days` is named only if no other rejection applies.
 - A tie is the device's, so any member may use a device that another member checked in.
+- A released device is tied on no date, and comes last in listings once it's tied again. Releasing
+  one that has never been tied, or has been released since, is rejected as `unknown_device`.
+- If the policy has `devices_per_member`, a device is tied only while it holds a place, which it
+  keeps when its tie runs out. At a home it keeps the place that it has, whoever's that is, or takes
+  a free one of the member's, or takes over from the member's device that checked in longest ago, if
+  that one's tie has run out. Among equals, the first to have taken its place goes.
+- Otherwise it stays untied, and the answer says `"tied":false`. The visit still clears warnings,
+  and counts as use of the main home.
+- A place's `checked_in_on` counts only the visits since the device took that place.
+- Removing a member releases the devices in their places. Without a limit it releases none.
+- However a device is released, cleared warnings stay cleared, and the rest keep their dates.
 - A member is warned about each device. Anyone else is warned once, for all of their devices.
 - A member's warning is cleared when the device checks in at a home, or plays for them on a travel
-  day, unless that tie ended or that day fell before the warning's date. It never just expires.
+  day, unless a tie from that check-in would have ended, or that day fell, before the warning's date.
+  It never just expires.
 - Joining or leaving clears all of a person's warnings. Withdrawing an invitation clears none.
 - A check-in away from home warns nobody and spends nothing.
 - A device with a new id gets a new grace period, so the service's ids have to be stable.
@@ -65,7 +77,8 @@ Each has the answer that the program gives today.
 - A member's remedy is the first of these that applies: get the waiting request for this network
   approved; get a travel pass, if days are left; request a second home, for a child who has none;
   declare a move, for an adult, if one is allowed and the main home has gone unused for more than
-  `tie_days`; check the device in at home.
+  `tie_days`; check the device in at home. If that would leave it untied on the attempt's date, they
+  are told to release a device first, and any in their own places will do.
 - Anyone else's is to accept their invitation, to ask for one, or if the household is full, to get
   their own plan. Where joining wouldn't be enough, the answer's `then` names the second step.
   It's the remedy that they'd get as a member. With no invitation their role isn't known, so it's
@@ -75,7 +88,8 @@ Each has the answer that the program gives today.
 - A warning is dated by the latest watch, check-in or accepted change in the household so far, so a
   late event doesn't backdate it. No answer gives more days left than `grace_days`.
 - A household that was saved without a latest date takes the newest date in its records, apart from
-  its passes.
-- A household keeps the policy that it was created with.
+  its passes. Releasing a device doesn't set that date back.
+- A household keeps the policy that it was created with, so it gets a new limit only when its log is
+  replayed under a new policy. The log's events then count toward that limit.
 - Ids and network labels can't be empty, and match only if they're spelled exactly alike. A home
   is one network label.
