@@ -28,10 +28,11 @@ stays `verify` until the grace period ends, and its remedy still works.
 ## Give today's date
 Devices have bad clocks, so **a service should give `today` with every event**. It's the service's
 own date as it handles the event.
-- A `watch` counts in every way as dated `today`, whatever its `date`.
-- In `check_in`, `record_verification`, `invite`, `accept_invitation` and `declare_move`, a `date`
-  after `today` counts as `today`. An earlier one stands, so date a verification by the service's
-  clock, or it won't be for the same day as the watch.
+- A `watch` or a `record_verification` counts in every way as dated `today`, whatever its `date`.
+- In `check_in`, `invite`, `accept_invitation` and `declare_move`, a `date` after `today` counts as
+  `today`. An earlier one stands, and **may be any amount early**, since a slow clock looks like a
+  late event. So a check-in can tie its device for too few days, an acceptance can use an invitation
+  that has since expired, and a move can be rejected as too soon or shorten the wait for the next.
 - It does nothing else. A pass or a listing may still be for the future.
 
 An event without `today` is believed, and so is a wrong `today`. One such date that's far ahead puts

@@ -271,7 +271,8 @@ test "the second step is the remedy that's named once the invitation is accepted
 }
 
 // Gives an event the service's date, as if it came on time from a device whose clock is out by
-// `error` days. Only a watch has a slow clock, since any other event would then look late.
+// `error` days. Only a watch or a verification has a slow clock, since any other event would then
+// look late.
 fn misdated(event: Event, error: Int) -> Event {
   match event {
     :watch(visit) => :watch(Visit { ..visit, date: off(visit.date, error), today: visit.date })
@@ -287,7 +288,7 @@ fn misdated(event: Event, error: Int) -> Event {
       :declare_move(Move { ..move, date: off(move.date, error.abs()), today: move.date })
     :record_verification(passed) => :record_verification(Verification {
       ..passed,
-      date: off(passed.date, error.abs()),
+      date: off(passed.date, error),
       today: passed.date,
     })
     else => event

@@ -2,8 +2,8 @@
 //
 // It has no clock. Each call is judged by the date that it's given, and dates needn't come in
 // order. A device's date may be wrong, so the service should also give `today`, its own date as it
-// makes the call. A watch then counts as dated `today`, and no other date counts as later than
-// that.
+// makes the call. A watch or a verification then counts as dated `today`, and no other date counts
+// as later than that.
 //
 // A warning is never dated before an event that came ahead of it, so a late event can't start a
 // grace period that the household knows is already partly over.

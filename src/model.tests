@@ -45,7 +45,7 @@ pub fn as_counted(event: Event) -> Event {
     :check_in(Visit { date, member, device, network, today }) =>
       :check_in(Visit { date: not_after(today, date), member, device, network })
     :record_verification(Verification { date, member, device, today }) =>
-      :record_verification(Verification { date: not_after(today, date), member, device })
+      :record_verification(Verification { date: today else date, member, device })
     :invite(Invite { date, member, role, today }) =>
       :invite(Invite { date: not_after(today, date), member, role })
     :accept_invitation(MemberOnDate { date, member, today }) =>

@@ -73,8 +73,9 @@ pub fn verifying_restores_access(take plan: Household, visit: Visit) -> Bool {
     plan.has_ever_joined(visit.member)
   }
 
-  Visit { date, member, device, .. } = visit.as_watched()
-  plan.record_verification(Verification { date, member, device, today: visit.today }) catch _ {
+  // The verification comes from the same clock as the attempt, however wrong that is.
+  Visit { date, member, device, today, .. } = visit
+  plan.record_verification(Verification { date, member, device, today }) catch _ {
     return not should_work
   }
 

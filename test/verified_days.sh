@@ -81,6 +81,21 @@ check <<'END'
   {"result":"rejected","reason":"not_a_member"}
 END
 
+# A slow clock's verification is for today, so it uses today's verified day and today's grace.
+set_policy 7 10
+check <<'END'
+{"event":"watch","date":"2027-01-05","member":"ann","device":"tv","network":"inn","today":"2027-01-06"}
+  {"result":"verify","reason":"away_from_home","remedy":"get_travel_pass","grace_days_left":7,"verified_days_left":10}
+{"event":"record_verification","date":"2027-01-05","member":"ann","device":"tv","today":"2027-01-06"}
+  {"result":"done"}
+{"event":"watch","date":"2027-01-05","member":"ann","device":"tv","network":"inn","today":"2027-01-06"}
+  {"result":"allow","basis":"verified","travel_days_left":30}
+{"event":"watch","date":"2027-01-07","member":"ann","device":"tv","network":"inn","today":"2027-01-07"}
+  {"result":"verify","reason":"away_from_home","remedy":"get_travel_pass","grace_days_left":6,"verified_days_left":9}
+{"event":"record_verification","date":"2027-01-13","member":"ann","device":"tv","today":"2027-01-14"}
+  {"result":"rejected","reason":"grace_has_ended"}
+END
+
 # A limit that doesn't cover one whole grace period is malformed.
 for limit in 7 0 -1; do
   set_policy 7 $limit

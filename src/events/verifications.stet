@@ -4,8 +4,7 @@ part of events
 
 spec fn has_on_record(plan: Household, event: Event, outcome: Outcome) -> Bool {
   :record_verification(passed) = event else return true
-  outcome is not :done
-    or plan.has_verified_on(passed.member, counted_date(passed.date, passed.today))
+  outcome is not :done or plan.has_verified_on(passed.member, passed.today else passed.date)
 }
 
 spec fn keeps_verifications(

@@ -47,7 +47,7 @@ test "given today's date, each call that's dated later counts as today's" {
   expect plan.latest_date == day(110)
 }
 
-test "an earlier date stands, except in a watch" {
+test "an earlier date stands, except in a watch or a verification" {
   var plan = family()
   expect plan.check_in(Visit { ..visit(5, "ann", "phone", "elm"), today: day(40) })
   expect plan.latest_date == day(5)
@@ -56,11 +56,8 @@ test "an earlier date stands, except in a watch" {
   expect plan.watch(late) is :verify(_)
   expect plan.warned_on("ann", "phone") == day(40)
 
-  // NOTES.md asks the owner about this.
   passed = Verification { date: day(6), member: "ann", device: "phone", today: day(40) }
   plan.record_verification(passed)
-  expect plan.watch(late) is :verify(_)
-  plan.record_verification(Verification { ..passed, date: day(40) })
   expect plan.watch(late) is :allow(_)
 }
 

@@ -48,7 +48,7 @@ fn Household.verified_days_left(self, person: MemberId, date: Date) -> Int? {
 // that date. It doesn't extend the grace period. A removed member may use their grace period in
 // this way too, but a stranger may not.
 pub fn Household.record_verification(edit self, verification: Verification) fails Rejection {
-  spec day = counted_date(verification.date, verification.today)
+  spec day = verification.today else verification.date
   spec person = verification.member
 
   // Verifying is open for the whole grace period to anyone who has ever joined, while they have a
@@ -90,7 +90,7 @@ pub fn Household.record_verification(edit self, verification: Verification) fail
   }
 
   Verification { member, device, .. } = verification
-  date = counted_date(verification.date, verification.today)
+  date = verification.today else verification.date  // As with the watch that asked for it.
   if not @has_ever_joined(member) { fail Rejection.not_a_member }
 
   warned_on = @warned_on(member, device) else fail Rejection.nothing_to_verify
