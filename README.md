@@ -25,6 +25,9 @@ uses one verified day for each date on which they verify, and each `verify` answ
 for someone who never joined. At 0, verifying is rejected as `no_verified_days`, but the answer
 stays `verify` until the grace period ends, and its remedy still works.
 
+## Releasing and limiting devices
+`release_device` unties a device, such as one that has been sold, until it's tied again at a home.
+
 ## Give today's date
 Devices have bad clocks, so **a service should give `today` with every event**. It's the service's
 own date as it handles the event.
@@ -57,6 +60,7 @@ is saved between runs.
 | `watch`, `check_in` | `date`, `member`, `device`, `network` |
 | `record_verification` | `date`, `member`, `device` |
 | `list_devices` | `date` |
+| `release_device` | `device` |
 | `invite` | `date`, `member`, `role` (`adult` or `child`) |
 | `accept_invitation` | `date`, `member` |
 | `remove_member` | `member` |

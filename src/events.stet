@@ -21,6 +21,7 @@ pub type Event =
   | watch(Visit)
   | check_in(Visit)
   | list_devices(OnDate)
+  | release_device(OneDevice)
   | invite(Invite)
   | accept_invitation(MemberOnDate)
   | remove_member(OneMember)
@@ -37,6 +38,7 @@ pub Event is Json { tag = :member("event") }
 // listing, and in an event that has no `date`.
 pub data OnDate { date: Date, today: Date? = none }
 pub data OneMember { member: MemberId, today: Date? = none }
+pub data OneDevice { device: DeviceId, today: Date? = none }
 pub data MemberOnDate { date: Date, member: MemberId, today: Date? = none }
 pub data Invite { date: Date, member: MemberId, role: Role, today: Date? = none }
 pub data IssuePass { member: MemberId, from: Date, through: Date, today: Date? = none }
@@ -66,6 +68,7 @@ pub fn apply(edit plan: Household, event: Event) -> Outcome {
     :watch(visit) => return :answered(plan.watch(visit))
     :check_in(visit) => return :checked_in(plan.check_in(visit))
     :list_devices(on) => return :devices(plan.tied_devices(on.date))
+    :release_device(released) => plan.release_device(released.device)
     :invite(invite) => plan.invite(invite.member, invite.role, invite.date, invite.today)
     :accept_invitation(reply) => plan.accept_invitation(reply.member, reply.date, reply.today)
     :remove_member(leaver) => plan.remove_member(leaver.member)

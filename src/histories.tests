@@ -4,7 +4,7 @@ import random
 import time { Date }
 import ./answers { Basis, Reason, Refused, Remedy, Warned }
 import ./events {
-  Event, Invite, IssuePass, MemberOnDate, Move, OnDate, OneMember, Outcome, SecondHome,
+  Event, Invite, IssuePass, MemberOnDate, Move, OnDate, OneDevice, OneMember, Outcome, SecondHome,
 }
 import ./fixtures { day, family, pass, remedy_in, usual_policy, visit }
 import ./household { Household, Role, Verification, Visit }
@@ -35,6 +35,7 @@ type Action =
   | watch_away
   | check_in
   | list
+  | release
   | verify
   | invite(Role)
   | accept
@@ -95,6 +96,7 @@ fn history_of(steps: [Step]) -> List<Event> {
         :watch_away => :watch(Visit { date, member, device, network: "train", today })
         :check_in => :check_in(Visit { date, member, device, network, today })
         :list => :list_devices(OnDate { date, today })
+        :release => :release_device(OneDevice { device, today })
         :verify => :record_verification(Verification { date, member, device, today })
         :invite(role) => :invite(Invite { date, member, role, today })
         :accept => :accept_invitation(MemberOnDate { date, member, today })
@@ -164,6 +166,7 @@ fn random_step(edit rng: random.Rng) -> Step {
   changes: List<Action> = [
     :check_in,
     :list,
+    :release,
     :verify,
     :invite(pick(edit rng, Role.all)),
     :accept,

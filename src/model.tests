@@ -4,7 +4,7 @@
 import time { Date }
 import ./answers { Allowed, Answer, Basis, Reason, Refused, Remedy, Warned }
 import ./events {
-  Event, Invite, IssuePass, MemberOnDate, Move, OnDate, OneMember, Outcome, SecondHome,
+  Event, Invite, IssuePass, MemberOnDate, Move, OnDate, OneDevice, OneMember, Outcome, SecondHome,
 }
 import ./fixtures { day }
 import ./household { Verification, Visit }
@@ -24,7 +24,7 @@ pub data Model {
   second_homes: List<SecondHome> = [],
   moves: List<Date> = [],
   main_home_dates: List<Date> = [],  // The last move, and each check-in there since.
-  home_visits: List<Visit> = [],
+  home_visits: List<Visit> = [],     // Those that tied a device which hasn't been released since.
   passes: List<IssuePass> = [],
   travel_days: List<(MemberId, Date)> = [],
   member_warnings: List<Visit> = [],
@@ -53,6 +53,7 @@ pub fn as_counted(event: Event) -> Event {
     :declare_move(Move { date, network, today }) =>
       :declare_move(Move { date: not_after(today, date), network })
     :list_devices(on) => :list_devices(OnDate { ..on, today: none })
+    :release_device(released) => :release_device(OneDevice { ..released, today: none })
     :remove_member(leaver) => :remove_member(OneMember { ..leaver, today: none })
     :issue_pass(pass) => :issue_pass(IssuePass { ..pass, today: none })
     :request_second_home(home) => :request_second_home(SecondHome { ..home, today: none })
@@ -66,6 +67,7 @@ pub fn Model.apply(edit self, event: Event) -> Outcome {
     :watch(visit) => return :answered(@watch(visit))
     :check_in(visit) => return :checked_in(@check_in(visit))
     :list_devices(on) => return :devices(@tied_devices(on.date))
+    :release_device(released) => @release(released.device)
     :invite(invite) => @invite(invite)
     :accept_invitation(reply) => @accept(reply)
     :remove_member(leaver) => @remove(leaver.member)
@@ -228,6 +230,12 @@ fn Model.check_in(edit self, visit: Visit) -> Bool {
     given => given.device != visit.device or not is_within(@policy.tie_days, visit.date, given.date)
   )
   true
+}
+
+fn Model.release(edit self, device: DeviceId) {
+  if not @home_visits.any(visit => visit.device == device) { fail Rejection.unknown_device }
+
+  @home_visits.retain(visit => visit.device != device)
 }
 
 fn Model.tied_devices(self, date: Date) -> List<DeviceId> {

@@ -19,3 +19,4 @@ pub type Rejection =
   | nothing_to_verify
   | grace_has_ended
   | no_verified_days
+  | unknown_device

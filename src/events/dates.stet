@@ -9,6 +9,7 @@ spec fn is_handled_by(event: Event, day: Date) -> Bool {
   given = match event {
     :watch(visit) | :check_in(visit) => visit.today
     :list_devices(on) => on.today
+    :release_device(released) => released.today
     :invite(invite) => invite.today
     :accept_invitation(reply) => reply.today
     :remove_member(leaver) => leaver.today

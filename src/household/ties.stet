@@ -4,6 +4,7 @@ part of household
 pub data Tie { home: Network, checked_in_on: Date }
 
 // Returns the devices that still belong to the household, in the order that they were first tied.
+// One that was released starts again.
 pub fn Household.tied_devices(self, date: Date) -> List<DeviceId> {
   claim every device: DeviceId { result.has(device) == @is_tied(device, date) }
 
@@ -70,4 +71,29 @@ pub fn Household.check_in(edit self, visit: Visit) -> Bool {
   }
 
   true
+}
+
+// Unties a device, such as one that has been sold, until it's tied again at a home.
+pub fn Household.release_device(edit self, device: DeviceId) fails Rejection {
+  claim succeeds == (old @ties).has(device)
+  claim not @ties.has(device)
+  claim every other: DeviceId {
+    other == device or @ties.get(other) == (old @ties).get(other)
+  }
+
+  claim @has_same_warnings(old self)
+
+  if not @ties.has(device) { fail Rejection.unknown_device }
+
+  // If the household was saved without a latest date, this tie may be the only record of it.
+  @latest_date = @latest_date else @newest_date_on_record()
+  @release(device)
+}
+
+fn Household.release(edit self, device: DeviceId) {
+  proved require @ties.has(device)
+
+  // The warnings that this tie has cleared would otherwise come back.
+  @clear_warnings(device, @ties[device].checked_in_on)
+  @ties.retain((other, _) => other != device)
 }

@@ -1,3 +1,4 @@
+import json
 import ../fixtures { day, family, visit }
 
 test "a check-in at home ties a device through the last of its tie days" {
@@ -30,4 +31,51 @@ test "a check-in ties its device on earlier dates too, even if it's dated far ah
   expect plan.check_in(visit(9000, "ann", "tv", "elm"))
   expect plan.watch(visit(9, "ann", "tv", "inn")) is :allow(Allowed { basis: :tied_device, .. })
   expect plan.tied_devices(day(-900)) == ["tv"]
+}
+
+test "a released device is tied on no date, and comes last once it has been home again" {
+  var plan = family()
+  for device in ["tablet", "phone", "tv"] {
+    expect plan.check_in(visit(5, "ann", DeviceId(device), "elm"))
+  }
+
+  plan.release_device("tablet")
+  expect plan.tied_devices(day(each(-900, 5, 35))) == ["phone", "tv"]
+  expect plan.watch(visit(6, "ann", "tablet", "inn")) is :verify(_)
+  expect plan.check_in(visit(7, "kit", "tablet", "elm"))
+  expect plan.tied_devices(day(7)) == ["phone", "tv", "tablet"]
+}
+
+test "a device can be released once, even if its tie has run out" {
+  var plan = family()
+  expect plan.release_device("tv") fails :unknown_device
+  expect plan.check_in(visit(0, "ann", "tv", "elm"))
+  expect plan.watch(visit(90, "ann", "tv", "inn")) is :verify(_)
+  plan.release_device("tv")
+  expect plan.release_device("tv") fails :unknown_device
+}
+
+test "a release brings back no warning that was cleared, and keeps those that stand" {
+  var plan = family()
+  expect plan.watch(visit(0, "ann", "tv", "inn")) is :verify(_)
+  expect plan.watch(visit(0, "zed", "tv", "inn")) is :verify(_)
+  expect plan.check_in(visit(1, "kit", "tv", "elm"))
+  expect plan.watch(visit(32, "kit", "tv", "inn")) is :verify(_)
+
+  plan.release_device("tv")
+  expect plan.warned_on("ann", "tv") is none
+  expect plan.warned_on("kit", "tv") == day(32) and plan.warned_on("zed", "tv") == day(0)
+}
+
+test "a release doesn't backdate warnings in a household that was saved with no latest date" {
+  var plan = family()
+  plan.request_second_home("kit", "oak")
+  plan.approve_second_home("kit", "oak")
+  expect plan.check_in(visit(59, "kit", "tv", "oak"))
+  plan = json.decode_saved<Household>(json.encode(plan).replace(`,"latest_date":"2027-03-01"`, ""))
+  expect plan.latest_date is none
+
+  plan.release_device("tv")
+  expect plan.watch(visit(20, "ann", "phone", "inn")) is :verify(_)
+  expect plan.warned_on("ann", "phone") == day(59)
 }

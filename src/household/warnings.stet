@@ -18,6 +18,23 @@ pub fn Household.warned_on(self, person: MemberId, device: DeviceId) -> Date? {
   if @is_member(person) and @is_tied(device, date) { none } else { date }
 }
 
+spec fn Household.has_same_warnings(self, before: Household) -> Bool {
+  every person: MemberId, device: DeviceId {
+    @warned_on(person, device) == before.warned_on(person, device)
+  }
+}
+
+// Drops the members' warnings about this device that a tie from this check-in would reach.
+fn Household.clear_warnings(edit self, device: DeviceId, checked_in_on: Date) {
+  for person, _ in @members {
+    addressee = Addressee { person, device }
+    if @warnings.get(addressee) is some(date)
+        and time.days_between(checked_in_on, date) <= @policy.tie_days {
+      @warnings.swap_remove(addressee)
+    }
+  }
+}
+
 // A member who answers a warning with a pass is owed a new warning when that runs out.
 fn Household.lift_warning(edit self, visit: Visit) {
   claim identical(self, Household { ..old self, warnings: @warnings })
