@@ -9,7 +9,7 @@ The first line that applies gives the answer. The first three are only for curre
 
 | The viewer | The answer |
 |-|-|
-| is at the main home, or at their approved second home | `allow`, and the device is tied to that home |
+| is at the main home, or at their approved second home | `allow`, and the device is tied to that home, if there's a place for it |
 | is on a device that checked in at a home in the last `tie_days` | `allow` |
 | has spent this date already, or has a pass for it and a travel day left | `allow`, for one travel day a date |
 | hasn't been warned | `verify`. This is the warning, and the service has to show it |
@@ -27,6 +27,19 @@ stays `verify` until the grace period ends, and its remedy still works.
 
 ## Releasing and limiting devices
 `release_device` unties a device, such as one that has been sold, until it's tied again at a home.
+
+The policy may have `devices_per_member`, which has to be at least 1. Each member then has that many
+places, and a device is tied only while it holds one. When a member checks in or watches at one of
+their homes, the first line that applies decides:
+
+| If | The device |
+|-|-|
+| it holds anyone's place | has its tie renewed, and the place stays that person's |
+| the member has a free place | takes it, and is tied |
+| a device in their places isn't tied on that date | replaces the one that checked in longest ago, which is released |
+| none of those | stays untied. The answer is still `allow` or `at_home`, but ends with `"tied":false` |
+
+Removing a member releases the devices in their places.
 
 ## Give today's date
 Devices have bad clocks, so **a service should give `today` with every event**. It's the service's

@@ -9,7 +9,13 @@ pub type Answer = allow(Allowed) | verify(Warned) | refuse(Refused)
 
 pub Answer is Json { tag = :member("result") }
 
-pub data Allowed { basis: Basis, travel_days_left: Int }
+pub data Allowed {
+  basis: Basis,
+  travel_days_left: Int,
+
+  // This is false if the viewer is at a home but has no place for the device. Otherwise it's none.
+  tied: Bool? = none,
+}
 
 // This is the warning, so the service has to show it. On the last day of grace, 0 days are left.
 pub data Warned {

@@ -48,6 +48,7 @@ pub data Move { date: Date, network: Network, today: Date? = none }
 pub type Outcome =
   | answered(Answer)
   | checked_in(is_at_home: Bool)
+  | checked_in_untied  // At a home, but with no place for the device.
   | devices(List<DeviceId>)
   | done
   | rejected(Rejection)
@@ -66,7 +67,10 @@ pub fn apply(edit plan: Household, event: Event) -> Outcome {
 
   match event {
     :watch(visit) => return :answered(plan.watch(visit))
-    :check_in(visit) => return :checked_in(plan.check_in(visit))
+    :check_in(visit) => {
+      if not plan.check_in(visit) { return :checked_in(false) }
+      return if plan.ties.has(visit.device) { :checked_in(true) } else { :checked_in_untied }
+    }
     :list_devices(on) => return :devices(plan.tied_devices(on.date))
     :release_device(released) => plan.release_device(released.device)
     :invite(invite) => plan.invite(invite.member, invite.role, invite.date, invite.today)

@@ -20,6 +20,7 @@ import ./rejections { Rejection }
 part household/dates
 part household/members
 part household/moves
+part household/places
 part household/remedies
 part household/second_homes
 part household/ties
@@ -61,6 +62,20 @@ pub type Household {
 
   claim every _, dates in @verified_dates {
     @policy.verified_days_per_year is some(limit) and dates.size <= limit
+  }
+
+  // Under a limit, every tied device holds one member's place, and nobody has too many.
+  claim every _, tie in @ties {
+    match tie.holder {
+      none => @policy.devices_per_member is none
+      some(person) => @policy.devices_per_member is not none and @members.has(person)
+    }
+  }
+
+  claim every person, _ in @members {
+    if @policy.devices_per_member is some(limit) {
+      @ties.values().count(tie => tie.holder == person) <= limit
+    }
   }
 
   // Only a child has a second home.

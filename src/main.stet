@@ -36,6 +36,7 @@ fn outcome_json(outcome: Outcome) -> Text {
     :answered(answer) => json.encode(answer)
     :checked_in(true) => `{"result":"at_home"}`
     :checked_in(false) => `{"result":"not_at_home"}`
+    :checked_in_untied => `{"result":"at_home","tied":false}`
     :devices(devices) => json.object().put("result", "devices").put("tied", devices).finish()
     :done => `{"result":"done"}`
     :rejected(reason) => json.object().put("result", "rejected").put("reason", reason.name).finish()

@@ -30,6 +30,9 @@ pub data Policy {
   // On how many dates in a calendar year each person may verify, if there's a limit. It has to
   // cover one whole grace period, which includes the date of its warning.
   verified_days_per_year: Int? = none,
+
+  // How many places each member has for devices, in all their homes together, if there's a limit.
+  devices_per_member: AtLeastOne? = none,
 }
   where if verified_days_per_year is some(limit) { limit > grace_days } else { true },
     "verified_days_per_year must be more than grace_days"

@@ -3,6 +3,12 @@
 set -eu
 demo=$(dirname "$0")/../demo
 
+# The demo's household, with this many devices for each member, and these travel days.
+set_policy() {
+  sed "s/\"travel_days_per_year\": 30/\"devices_per_member\": $1, \"travel_days_per_year\": $2/" \
+    "$demo/household.json" > household.json
+}
+
 # Each event is followed by its outcome, indented.
 check() {
   cat > exchanges
@@ -36,3 +42,14 @@ check <<'END'
 {"event":"list_devices","date":"2027-03-28"}
   {"result":"devices","tied":["phone","tablet"]}
 END
+
+# A limit below 1 is malformed.
+for limit in 0 -1; do
+  set_policy $limit 30
+  code=0
+  echo '{"event":"watch","date":"2027-05-01","member":"ann","device":"tv","network":"elm"}' |
+    "$PROGRAM" household.json > out 2> err || code=$?
+  [ "$code" = 1 ]
+  [ ! -s out ]
+  grep -q devices_per_member err
+done

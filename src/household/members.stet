@@ -94,7 +94,7 @@ pub fn Household.accept_invitation(edit self, person: MemberId, date: Date, toda
   @forget_warnings(person)
 }
 
-// Removes a member, or withdraws an invitation.
+// Removes a member and releases the devices in their places, or withdraws an invitation.
 pub fn Household.remove_member(edit self, person: MemberId) fails Rejection {
   claim if succeeds { not @is_member(person) and not @invitations.has(person) }
   claim every other: MemberId {
@@ -109,6 +109,10 @@ pub fn Household.remove_member(edit self, person: MemberId) fails Rejection {
 
   if person == @owner { fail Rejection.owner_cannot_leave }
   if not @is_member(person) and not @invitations.has(person) { fail Rejection.not_a_member }
+
+  if @policy.devices_per_member is not none {
+    for device in @devices_of(person) { @release(device) }
+  }
 
   @invitations.swap_remove(person)
   if @members.swap_remove(person) is not none {

@@ -1,7 +1,11 @@
 // A device belongs to the household for a while after a member uses it at home.
 part of household
 
-pub data Tie { home: Network, checked_in_on: Date }
+pub data Tie {
+  home: Network,
+  checked_in_on: Date,
+  holder: MemberId? = none,  // Whose place the device holds, if there's a limit.
+}
 
 // Returns the devices that still belong to the household, in the order that they were first tied.
 // One that was released starts again.
@@ -29,7 +33,8 @@ pub spec fn Household.would_tie(self, visit: Visit, device: DeviceId, date: Date
   device == visit.device and time.days_between(visit.date, date) <= @policy.tie_days
 }
 
-// Returns true if the member is at one of their homes, and then ties the device to it.
+// Returns true if the member is at one of their homes, and then ties the device to it. If there's a
+// limit and they have no place for it, it stays untied, and so is missing from `ties`.
 pub fn Household.check_in(edit self, visit: Visit) -> Bool {
   spec counted = Visit { ..visit, date: counted_date(visit.date, visit.today) }
 
@@ -65,9 +70,16 @@ pub fn Household.check_in(edit self, visit: Visit) -> Bool {
 
   if visit.network == @home { @home_seen_on = max(@home_seen_on else date, date) }
 
-  is_late = @ties.get(visit.device) is some(tie) and time.days_between(tie.checked_in_on, date) < 0
-  if not is_late {
-    @ties[visit.device] = Tie { home: visit.network, checked_in_on: date }
+  if @ties.get(visit.device) is some(tie) {
+    is_late = time.days_between(tie.checked_in_on, date) < 0
+    if not is_late {
+      @ties[visit.device] = Tie { ..tie, home: visit.network, checked_in_on: date }
+    }
+  } else if @make_room(visit.member, date) {
+    holder: MemberId? = if @policy.devices_per_member is none { none } else { visit.member }
+    @ties[visit.device] = Tie { home: visit.network, checked_in_on: date, holder }
+  } else {
+    @clear_warnings(visit.device, date)
   }
 
   true

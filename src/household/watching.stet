@@ -206,7 +206,12 @@ fn Household.challenge(edit self, visit: Visit) -> Answer {
 }
 
 fn Household.allow(self, visit: Visit, basis: Basis) -> Answer {
-  :allow(Allowed { basis, travel_days_left: @travel_days_left(visit.member, visit.date.year) })
+  is_left_untied = basis is :home | :second_home and not @ties.has(visit.device)
+  :allow(Allowed {
+    basis,
+    travel_days_left: @travel_days_left(visit.member, visit.date.year),
+    tied: if is_left_untied { false } else { none },
+  })
 }
 
 // Lets a member in on the first basis that applies. The free ones come first.
