@@ -39,7 +39,8 @@ their homes, the first line that applies decides:
 | a device in their places isn't tied on that date | replaces the one that checked in longest ago, which is released |
 | none of those | stays untied. The answer is still `allow` or `at_home`, but ends with `"tied":false` |
 
-Removing a member releases the devices in their places.
+Removing a member releases the devices in their places. Where bringing a device home would leave it
+untied, the remedy is `release_device`, and `then` is `check_in_at_home`.
 
 ## Give today's date
 Devices have bad clocks, so **a service should give `today` with every event**. It's the service's

@@ -37,7 +37,7 @@ pub type Basis = home | second_home | tied_device | travel_day | verified
 pub type Reason = not_a_member | away_from_home | no_travel_days
 
 // The simplest way to restore access. An answer's `then` is a second step, for someone who has to
-// join first and is also away from home.
+// join first and is also away from home, or who has to release a device first.
 pub type Remedy =
   | accept_invitation
   | ask_for_invitation
@@ -47,3 +47,4 @@ pub type Remedy =
   | request_second_home
   | declare_move
   | check_in_at_home
+  | release_device  // Any device in the member's own places will do.

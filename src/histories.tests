@@ -11,14 +11,15 @@ import ./household { Household, Role, Verification, Visit }
 import ./model { Model, as_counted }
 import ./names { DeviceId, MemberId, Network }
 import ./policy { Policy }
-import ./proved
+import ./proved { Choices }
 import ./rejections { Rejection }
 
 // With so few names and such short periods, steps often meet each other and the limits.
 type Who = ann | kit | ben
-type Screen = phone | tv
+type Screen = phone | tv | tablet
 type Place = elm | oak | inn
 type Days = Int where 0 <= it <= 3
+type Places = Int where 1 <= it <= 2
 type PassDays = Int where 0 <= it <= 4  // A pass for 0 days ends before it starts.
 
 data Limits {
@@ -28,6 +29,7 @@ data Limits {
   moves: Days,
   has_spare_place: Bool,
   spare_verified: Days?,  // The verified days beyond one grace period, if there's a limit.
+  places: Places?,
 }
 
 type Action =
@@ -76,6 +78,7 @@ fn Limits.policy(self) -> Policy {
     max_pass_days: 3,
     days_between_moves: @moves * 3,
     verified_days_per_year: @spare_verified.map(spare => @grace + 1 + spare),
+    devices_per_member: @places,
   }
 }
 
@@ -201,6 +204,7 @@ test "long histories match the model, and reach every basis, reason, remedy and 
       moves: rng.below(4),
       has_spare_place: rng.below(2) == 0,
       spare_verified: if rng.below(3) == 0 { none } else { rng.below(2) },
+      places: if rng.below(3) == 0 { none } else { 1 + rng.below(2) },
     }
 
     var steps = List<Step>()
@@ -224,6 +228,8 @@ test "long histories match the model, and reach every basis, reason, remedy and 
     expect outcomes.any(seen => seen is :answered(:refuse(refused)) and refused.then == step)
   }
 
+  expect outcomes.has(:checked_in_untied)
+  expect outcomes.any(seen => seen is :answered(:allow(allowed)) and allowed.tied == false)
   for rejection in Rejection.all { expect outcomes.has(:rejected(rejection)) }
 }
 
@@ -234,7 +240,12 @@ test "every remedy restores access, and a member can verify when asked" (
   var plan = family(limits.policy())
   for event in history_of(steps) {
     if event is :watch(visit) {
-      for role in Role.all { expect proved.remedy_restores_access(plan, visit, role) }
+      for role in Role.all {
+        for place in 0..2 {
+          expect proved.remedy_restores_access(plan, visit, Choices { role, place })
+        }
+      }
+
       expect proved.verifying_restores_access(plan, visit)
     }
 

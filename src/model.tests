@@ -24,7 +24,8 @@ pub data Model {
   second_homes: List<SecondHome> = [],
   moves: List<Date> = [],
   main_home_dates: List<Date> = [],  // The last move, and each check-in there since.
-  home_visits: List<Visit> = [],     // Those that tied a device which hasn't been released since.
+  home_visits: List<Visit> = [],  // Those that tied a device which hasn't been released since.
+  places: List<(MemberId, DeviceId)> = [],  // In the order that they were taken.
   passes: List<IssuePass> = [],
   travel_days: List<(MemberId, Date)> = [],
   member_warnings: List<Visit> = [],
@@ -65,7 +66,7 @@ pub fn as_counted(event: Event) -> Event {
 pub fn Model.apply(edit self, event: Event) -> Outcome {
   match as_counted(event) {
     :watch(visit) => return :answered(@watch(visit))
-    :check_in(visit) => return :checked_in(@check_in(visit))
+    :check_in(visit) => return @check_in(visit)
     :list_devices(on) => return :devices(@tied_devices(on.date))
     :release_device(released) => @release(released.device)
     :invite(invite) => @invite(invite)
@@ -131,6 +132,7 @@ fn Model.remove(edit self, person: MemberId) {
     fail Rejection.not_a_member
   }
 
+  for device in @devices_of(person) { @forget(device) }
   @members.retain(member => member != person)
   @member_warnings.retain(warning => warning.member != person)
   @children.retain(child => child != person)
@@ -218,24 +220,61 @@ fn Model.verify(edit self, passed: Verification) {
   @dates.push(passed.date)
 }
 
-fn Model.check_in(edit self, visit: Visit) -> Bool {
+fn Model.check_in(edit self, visit: Visit) -> Outcome {
   @dates.push(visit.date)
   here = SecondHome { member: visit.member, network: visit.network }
-  if not @members.has(visit.member) { return false }
-  if visit.network != @home and not @second_homes.has(here) { return false }
+  if not @members.has(visit.member) { return :checked_in(false) }
+  if visit.network != @home and not @second_homes.has(here) { return :checked_in(false) }
 
   if visit.network == @home { @main_home_dates.push(visit.date) }
-  @home_visits.push(visit)
   @member_warnings.retain(
     given => given.device != visit.device or not is_within(@policy.tie_days, visit.date, given.date)
   )
+  if not @find_place(visit) { return :checked_in_untied }
+
+  @home_visits.push(visit)
+  :checked_in(true)
+}
+
+fn Model.devices_of(self, person: MemberId) -> List<DeviceId> {
+  @places.filter(place => place.0 == person).map(place => place.1)
+}
+
+fn Model.checked_in_on(self, device: DeviceId) -> Date {
+  dates = @home_visits.filter(visit => visit.device == device).map(visit => visit.date)
+  dates.max() else panic("a device takes its place in a visit")
+}
+
+// README.md's table of places. Returns false if the device stays untied.
+fn Model.find_place(edit self, visit: Visit) -> Bool {
+  limit = @policy.devices_per_member else return true
+  if @places.any(place => place.1 == visit.device) { return true }
+
+  held = @devices_of(visit.member)
+  if held.size == limit {
+    tied = @tied_devices(visit.date)
+    oldest_first = held.sorted_by(device => @checked_in_on(device))
+    @forget(oldest_first.first_where(device => not tied.has(device)) else return false)
+  }
+
+  @places.push((visit.member, visit.device))
   true
+}
+
+fn Model.would_stay_untied(self, visit: Visit) -> Bool {
+  var trial = copy self
+  trial.check_in(Visit { ..visit, network: @home }) == :checked_in_untied
 }
 
 fn Model.release(edit self, device: DeviceId) {
   if not @home_visits.any(visit => visit.device == device) { fail Rejection.unknown_device }
 
+  @forget(device)
+}
+
+fn Model.forget(edit self, device: DeviceId) {
   @home_visits.retain(visit => visit.device != device)
+  @places.retain(place => place.1 != device)
 }
 
 fn Model.tied_devices(self, date: Date) -> List<DeviceId> {
@@ -284,6 +323,7 @@ fn Model.remedy(self, visit: Visit) -> Remedy {
       (:get_travel_pass, @days_left(visit) > 0),
       (:request_second_home, is_child and has_one_home),
       (:declare_move, not is_child and is_home_unused and not @has_moved_lately(date)),
+      (:release_device, @would_stay_untied(visit)),
       (:check_in_at_home, true),
     ]
   } else {
@@ -298,6 +338,7 @@ fn Model.remedy(self, visit: Visit) -> Remedy {
 }
 
 fn Model.second_step(self, visit: Visit) -> Remedy? {
+  if @remedy(visit) == :release_device { return :check_in_at_home }
   if @members.has(visit.member) or @is_full() or @basis(visit) is not none { return none }
 
   if @is_invited(visit.member, visit.date) {
@@ -320,7 +361,7 @@ fn Model.reason(self, visit: Visit) -> Reason {
 
 fn Model.watch(edit self, visit: Visit) -> Answer {
   Visit { date, member, device, .. } = visit
-  _ = @check_in(visit)
+  tied: Bool? = if @check_in(visit) == :checked_in_untied { false } else { none }
   if @members.has(member) and @basis(visit) is some(basis) {
     if basis == :travel_day {
       @travel_days.push_unique((member, date))
@@ -329,7 +370,7 @@ fn Model.watch(edit self, visit: Visit) -> Answer {
       )
     }
 
-    return :allow(Allowed { basis, travel_days_left: @days_left(visit) })
+    return :allow(Allowed { basis, travel_days_left: @days_left(visit), tied })
   }
 
   reason = @reason(visit)

@@ -4,15 +4,22 @@ import time { Date }
 import ./answers { Remedy }
 import ./household { Household, Pass, Role, Verification, Visit }
 import ./names { DeviceId, Network }
+import ./rejections { Rejection }
 
-// Does what a remedy says on the visit's date, which fails if the household rejects it. `role` is
-// the one that a new invitation gives.
-pub fn follow(edit plan: Household, remedy: Remedy, visit: Visit, role: Role) {
+// What a remedy leaves to the family.
+pub data Choices {
+  role: Role,  // The one that a new invitation gives.
+  // Which of the member's places to free. The count goes round, so any number will do.
+  place: Size,
+}
+
+// Does what a remedy says on the visit's date, which fails if the household rejects it.
+pub fn follow(edit plan: Household, remedy: Remedy, visit: Visit, choices: Choices) {
   Visit { date, member, network, .. } = visit
   match remedy {
     :accept_invitation => plan.accept_invitation(member, date)
     :ask_for_invitation => {
-      plan.invite(member, role, date)
+      plan.invite(member, choices.role, date)
       plan.accept_invitation(member, date)
     }
     :get_own_plan => plan = Household(plan.policy, member, network)
@@ -24,10 +31,21 @@ pub fn follow(edit plan: Household, remedy: Remedy, visit: Visit, role: Role) {
     }
     :declare_move => plan.declare_move(network, date)
     :check_in_at_home => _ = plan.check_in(Visit { ..visit, network: plan.home })
+    :release_device => {
+      devices = plan.devices_of(member)
+      if devices.is_empty() { fail Rejection.unknown_device }
+      plan.release_device(devices[choices.place % devices.size])
+    }
   }
 }
 
-fn take_way_back(edit plan: Household, visit: Visit, remedy: Remedy, then: Remedy?, role: Role) {
+fn take_way_back(
+  edit plan: Household,
+  visit: Visit,
+  remedy: Remedy,
+  then: Remedy?,
+  choices: Choices,
+) {
   proved require visit.today is none and plan.is_way_back(visit, remedy, then)
 
   // The viewer ends up as a member who is at a home, on a tied device, or able to travel.
@@ -39,12 +57,12 @@ fn take_way_back(edit plan: Household, visit: Visit, remedy: Remedy, then: Remed
     or (plan.holds_pass(visit.member, visit.date)
       and plan.travel_days_left(visit.member, visit.date.year) > 0)
 
-  follow(edit plan, remedy, visit, role)
-  if then is some(next) { follow(edit plan, next, visit, role) }
+  follow(edit plan, remedy, visit, choices)
+  if then is some(next) { follow(edit plan, next, visit, choices) }
 }
 
 // The steps that an answer names are accepted, and then the same attempt is allowed outright.
-pub fn remedy_restores_access(take plan: Household, visit: Visit, role: Role) -> Bool {
+pub fn remedy_restores_access(take plan: Household, visit: Visit, choices: Choices) -> Bool {
   claim succeeds and result
 
   (remedy, then) = match plan.watch(visit) {
@@ -53,7 +71,7 @@ pub fn remedy_restores_access(take plan: Household, visit: Visit, role: Role) ->
     :refuse(refused) => (refused.remedy, refused.then)
   }
 
-  take_way_back(edit plan, visit.as_watched(), remedy, then, role)
+  take_way_back(edit plan, visit.as_watched(), remedy, then, choices)
   plan.watch(visit) is :allow(allowed) and allowed.basis != :verified
 }
 

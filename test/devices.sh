@@ -43,6 +43,37 @@ check <<'END'
   {"result":"devices","tied":["phone","tablet"]}
 END
 
+# With no place for the device, the remedy is to release one, until the other's tie runs out.
+set_policy 1 0
+check <<'END'
+{"event":"check_in","date":"2027-04-01","member":"ann","device":"tv","network":"elm"}
+  {"result":"at_home"}
+{"event":"watch","date":"2027-04-01","member":"ann","device":"phone","network":"inn"}
+  {"result":"verify","reason":"away_from_home","remedy":"release_device","then":"check_in_at_home","grace_days_left":7}
+{"event":"watch","date":"2027-04-09","member":"ann","device":"phone","network":"inn"}
+  {"result":"refuse","reason":"away_from_home","remedy":"release_device","then":"check_in_at_home","warned_on":"2027-04-01"}
+{"event":"watch","date":"2027-04-10","member":"ann","device":"phone","network":"elm"}
+  {"result":"allow","basis":"home","travel_days_left":0,"tied":false}
+{"event":"watch","date":"2027-04-11","member":"ann","device":"phone","network":"inn"}
+  {"result":"verify","reason":"away_from_home","remedy":"release_device","then":"check_in_at_home","grace_days_left":7}
+{"event":"watch","date":"2027-04-11","member":"ben","device":"phone","network":"inn"}
+  {"result":"verify","reason":"not_a_member","remedy":"ask_for_invitation","then":"check_in_at_home","grace_days_left":7}
+{"event":"release_device","device":"tv"}
+  {"result":"done"}
+{"event":"watch","date":"2027-04-11","member":"ann","device":"phone","network":"inn"}
+  {"result":"verify","reason":"away_from_home","remedy":"check_in_at_home","grace_days_left":7}
+{"event":"check_in","date":"2027-04-11","member":"ann","device":"phone","network":"elm"}
+  {"result":"at_home"}
+{"event":"watch","date":"2027-04-11","member":"ann","device":"phone","network":"inn"}
+  {"result":"allow","basis":"tied_device","travel_days_left":0}
+{"event":"watch","date":"2027-05-01","member":"ann","device":"tv","network":"elm"}
+  {"result":"allow","basis":"home","travel_days_left":0,"tied":false}
+{"event":"watch","date":"2027-05-11","member":"ann","device":"laptop","network":"inn"}
+  {"result":"verify","reason":"away_from_home","remedy":"release_device","then":"check_in_at_home","grace_days_left":7}
+{"event":"watch","date":"2027-05-12","member":"ann","device":"laptop","network":"inn"}
+  {"result":"verify","reason":"away_from_home","remedy":"check_in_at_home","grace_days_left":6}
+END
+
 # A limit below 1 is malformed.
 for limit in 0 -1; do
   set_policy $limit 30

@@ -15,8 +15,16 @@ fn Household.device_to_replace(self, person: MemberId, date: Date) -> DeviceId? 
     .min_by(device => @ties[device].checked_in_on)
 }
 
-fn Household.devices_of(self, person: MemberId) -> List<DeviceId> {
+// Returns the devices in this person's places, tied or not.
+pub fn Household.devices_of(self, person: MemberId) -> List<DeviceId> {
   @ties.filter_map((device, tie) => if tie.holder == person { device } else { none })
+}
+
+// True if checking in at one of the member's homes would leave the device tied.
+fn Household.has_room_for(self, visit: Visit) -> Bool {
+  @ties.has(visit.device)
+    or @has_free_place(visit.member)
+    or @device_to_replace(visit.member, visit.date) is not none
 }
 
 // Returns true if this person has a free place, or has now that a device has been released for it.

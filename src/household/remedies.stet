@@ -5,12 +5,14 @@ part of household
 pub spec fn Household.is_way_back(self, visit: Visit, remedy: Remedy, then: Remedy?) -> Bool {
   has_days = @travel_days_left(visit.member, visit.date.year) > 0
   if @members.get(visit.member) is some(member) {
-    return then is none and visit.network != @home and match remedy {
+    second_step: Remedy? = if remedy == :release_device { :check_in_at_home } else { none }
+    return then == second_step and visit.network != @home and match remedy {
       :get_second_home_approved => member.requested_home == visit.network
       :get_travel_pass => has_days
       :request_second_home => member.role == :child and not @has_two_homes(member)
       :declare_move => @may_move(visit.date)
-      :check_in_at_home => true
+      :check_in_at_home => @has_room_for(visit)
+      :release_device => not @has_room_for(visit)
       :accept_invitation | :ask_for_invitation | :get_own_plan => false
     }
   }
@@ -36,7 +38,8 @@ pub spec fn Household.is_way_back(self, visit: Visit, remedy: Remedy, then: Reme
 // Returns the simplest of the steps that would get this visit admitted.
 fn Household.remedy(self, visit: Visit) -> Remedy {
   // A child isn't told to bring a device home until they have two different homes.
-  claim if result == :check_in_at_home and @members.get(visit.member)?.role == :child {
+  claim if result is :check_in_at_home | :release_device
+      and @members.get(visit.member)?.role == :child {
     @second_home_of(visit.member) is some(other) and other != @home
   }
 
@@ -55,7 +58,7 @@ fn Household.remedy_for(self, member: Member, visit: Visit) -> Remedy {
     return :declare_move
   }
 
-  :check_in_at_home
+  if @has_room_for(visit) { :check_in_at_home } else { :release_device }
 }
 
 // Returns none if joining would be enough.
@@ -67,7 +70,7 @@ fn Household.remedy_after_joining(self, visit: Visit) -> Remedy? {
     return @remedy_for(Member { role: @invitations[visit.member].role }, visit)
   }
 
-  // Their role isn't known yet, so the step has to suit either one.
+  // Their role isn't known yet, so the step has to suit either one. Their places are all free.
   if @travel_days_left(visit.member, visit.date.year) > 0 {
     :get_travel_pass
   } else {

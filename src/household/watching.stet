@@ -178,10 +178,10 @@ fn Household.challenge(edit self, visit: Visit) -> Answer {
 
   reason = @reason(visit)
   remedy = @remedy(visit)
-  then = if remedy is :accept_invitation | :ask_for_invitation {
-    @remedy_after_joining(visit)
-  } else {
-    none
+  then: Remedy? = match remedy {
+    :accept_invitation | :ask_for_invitation => @remedy_after_joining(visit)
+    :release_device => :check_in_at_home
+    else => none
   }
 
   verified_days_left = @verified_days_left(visit.member, visit.date)
