@@ -40,7 +40,9 @@ their homes, the first line that applies decides:
 | none of those | stays untied. The answer is still `allow` or `at_home`, but ends with `"tied":false` |
 
 Removing a member releases the devices in their places. Where bringing a device home would leave it
-untied, the remedy is `release_device`, and `then` is `check_in_at_home`.
+untied, the remedy is `release_device`, and `then` is `check_in_at_home`. So that the family can
+choose one, the answer to `list_devices` ends with `places`: each `device` that holds a place, tied
+or not, in the order that they took them, with its `member` and its latest `checked_in_on`.
 
 ## Give today's date
 Devices have bad clocks, so **a service should give `today` with every event**. It's the service's
@@ -104,7 +106,8 @@ there, where DIR is this project's src folder.
     }
 
 It has no clock and does no I/O. Save a `Household` as JSON, or rebuild it from its log with
-`events.replay`. The service signs people in, and decides who may make each change.
+`events.replay`. `check_in` returns whether the member is at a home, so under a limit, ask `is_tied`
+whether the device got a place. The service signs people in, and decides who may make each change.
 
 ## What's proved
 These hold of the library, for any history of events and whatever order its dates come in. An

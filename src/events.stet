@@ -5,7 +5,7 @@ pub module
 import json { Json }
 import time { Date }
 import ./answers { Allowed, Answer }
-import ./household { Household, Pass, Role, Verification, Visit, counted_date }
+import ./household { Household, Pass, Place, Role, Verification, Visit, counted_date }
 import ./names { DeviceId, MemberId, Network }
 import ./policy { Policy }
 import ./rejections { Rejection }
@@ -49,7 +49,7 @@ pub type Outcome =
   | answered(Answer)
   | checked_in(is_at_home: Bool)
   | checked_in_untied  // At a home, but with no place for the device.
-  | devices(List<DeviceId>)
+  | devices(tied: List<DeviceId>, places: List<Place>?)
   | done
   | rejected(Rejection)
 
@@ -71,7 +71,7 @@ pub fn apply(edit plan: Household, event: Event) -> Outcome {
       if not plan.check_in(visit) { return :checked_in(false) }
       return if plan.ties.has(visit.device) { :checked_in(true) } else { :checked_in_untied }
     }
-    :list_devices(on) => return :devices(plan.tied_devices(on.date))
+    :list_devices(on) => return :devices(plan.tied_devices(on.date), plan.places())
     :release_device(released) => plan.release_device(released.device)
     :invite(invite) => plan.invite(invite.member, invite.role, invite.date, invite.today)
     :accept_invitation(reply) => plan.accept_invitation(reply.member, reply.date, reply.today)

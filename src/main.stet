@@ -6,8 +6,8 @@ import io
 import json { Json }
 import system
 import ./events { Event, Outcome }
-import ./household { Household }
-import ./names { MemberId, Network }
+import ./household { Household, Place }
+import ./names { DeviceId, MemberId, Network }
 import ./policy { Policy }
 
 // Runs a household through its events, and prints a line of JSON for each.
@@ -19,6 +19,8 @@ data Options {
 Options is cli.Cli { household as "HOUSEHOLD", events as "EVENTS" }
 
 data Setup is Json { policy: Policy, owner: MemberId, home: Network }
+
+data Listing is Json { result: Text, tied: List<DeviceId>, places: List<Place>? }
 
 data BadInput { message: Text }
 
@@ -37,7 +39,7 @@ fn outcome_json(outcome: Outcome) -> Text {
     :checked_in(true) => `{"result":"at_home"}`
     :checked_in(false) => `{"result":"not_at_home"}`
     :checked_in_untied => `{"result":"at_home","tied":false}`
-    :devices(devices) => json.object().put("result", "devices").put("tied", devices).finish()
+    :devices(tied, places) => json.encode(Listing { result: "devices", tied, places })
     :done => `{"result":"done"}`
     :rejected(reason) => json.object().put("result", "rejected").put("reason", reason.name).finish()
   }

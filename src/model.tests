@@ -7,7 +7,7 @@ import ./events {
   Event, Invite, IssuePass, MemberOnDate, Move, OnDate, OneDevice, OneMember, Outcome, SecondHome,
 }
 import ./fixtures { day }
-import ./household { Verification, Visit }
+import ./household { Place, Verification, Visit }
 import ./names { DeviceId, MemberId, Network }
 import ./policy { Policy }
 import ./rejections { Rejection }
@@ -67,7 +67,7 @@ pub fn Model.apply(edit self, event: Event) -> Outcome {
   match as_counted(event) {
     :watch(visit) => return :answered(@watch(visit))
     :check_in(visit) => return @check_in(visit)
-    :list_devices(on) => return :devices(@tied_devices(on.date))
+    :list_devices(on) => return :devices(@tied_devices(on.date), @listed_places())
     :release_device(released) => @release(released.device)
     :invite(invite) => @invite(invite)
     :accept_invitation(reply) => @accept(reply)
@@ -259,6 +259,12 @@ fn Model.find_place(edit self, visit: Visit) -> Bool {
 
   @places.push((visit.member, visit.device))
   true
+}
+
+fn Model.listed_places(self) -> List<Place>? {
+  if @policy.devices_per_member is none { return none }
+
+  @places.map(((member, device)) => Place { device, member, checked_in_on: @checked_in_on(device) })
 }
 
 fn Model.would_stay_untied(self, visit: Visit) -> Bool {

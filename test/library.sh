@@ -26,6 +26,7 @@ fn main() {
     travel_days_per_year: 30,
     max_pass_days: 14,
     days_between_moves: 90,
+    devices_per_member: 1,
   }
   owner: MemberId = "ann"
   var plan = json.decode_saved<Household>(json.encode(Household(policy, owner, "elm")))
@@ -37,6 +38,9 @@ fn main() {
   plan.declare_move("fir", Date { ..date, year: 2072 }, today: date)
   Console.print(json.encode(plan.moved_on))
 
+  plan.release_device("tv")
+  Console.print("{plan.is_tied("tv", date)} {json.encode(plan.places())}")
+
   outcome = events.apply(edit plan, :remove_member(OneMember { member: owner }))
   Console.print("{outcome == :rejected(Rejection.owner_cannot_leave)}")
 }
@@ -46,5 +50,6 @@ stet run src/main.stet > out
 diff - out <<'END'
 {"result":"allow","basis":"home","travel_days_left":30}
 "2027-01-01"
+false []
 true
 END

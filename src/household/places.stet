@@ -2,6 +2,22 @@
 // has a Tie, even one that has run out, so the ties are in the order that the places were taken.
 part of household
 
+pub data Place { device: DeviceId, member: MemberId, checked_in_on: Date }
+
+pub Place is Json
+
+// Returns every device that holds a place, tied or not, in the order that they took them. Returns
+// none if there's no limit.
+pub fn Household.places(self) -> List<Place>? {
+  if @policy.devices_per_member is none { return none }
+
+  @ties.map((device, tie) => Place {
+    device,
+    member: tie.holder else panic("under a limit, every tie has a holder"),
+    checked_in_on: tie.checked_in_on,
+  })
+}
+
 fn Household.has_free_place(self, person: MemberId) -> Bool {
   limit = @policy.devices_per_member else return true
   @ties.count((_, tie) => tie.holder == person) < limit
