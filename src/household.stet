@@ -142,8 +142,10 @@ pub type Household {
   // Only a declared move changes the main home, or the wait for the next one.
   claim every pub method except [declare_move] { @home == old @home and @moved_on == old @moved_on }
 
-  // Only a visit ties a device, and nothing else but a release unties one.
-  claim every pub method except [check_in, watch, release_device] { identical(@ties, old @ties) }
+  // Only a visit ties a device, and nothing else but a release or a removal unties one.
+  claim every pub method except [check_in, watch, release_device, remove_member] {
+    identical(@ties, old @ties)
+  }
 
   // Only the service says who passed a verification.
   claim every pub method except [record_verification] {

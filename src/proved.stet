@@ -57,7 +57,14 @@ fn take_way_back(
     or (plan.holds_pass(visit.member, visit.date)
       and plan.travel_days_left(visit.member, visit.date.year) > 0)
 
+  // Someone who has yet to join holds no places, so they'll have one for the device.
+  prove plan.is_member(visit.member) or not plan.is_out_of_places(visit.member)
+
   follow(edit plan, remedy, visit, choices)
+  prove if then == :check_in_at_home {
+    plan.is_member(visit.member) and not plan.is_out_of_places(visit.member)
+  }
+
   if then is some(next) { follow(edit plan, next, visit, choices) }
 }
 

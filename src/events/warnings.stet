@@ -42,7 +42,7 @@ spec fn clears(event: Event, outcome: Outcome, warning: Warning, policy: Policy)
   match event {
     :remove_member(leaver) => leaver.member == warning.person and outcome is :done
     :watch(visit) | :check_in(visit) => visit.device == warning.device and match outcome {
-      :checked_in(true) =>
+      :checked_in(true) | :checked_in_untied =>
         time.days_between(counted_date(visit.date, visit.today), warning.date) <= policy.tie_days
       :answered(:allow(Allowed { basis: :home | :second_home, .. })) =>
         time.days_between(answered_on(visit), warning.date) <= policy.tie_days

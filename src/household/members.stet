@@ -107,16 +107,38 @@ pub fn Household.remove_member(edit self, person: MemberId) fails Rejection {
 
   claim every other: MemberId { @has_ever_joined(other) == (old self).has_ever_joined(other) }
 
+  // It releases just the devices in their places, and leaves everyone else's warnings as they were.
+  claim every device: DeviceId {
+    @ties.get(device)
+      == if succeeds and (old self).holds_place(device, person) {
+        none
+      } else {
+        (old @ties).get(device)
+      }
+  }
+
+  claim every other: MemberId, device: DeviceId {
+    other == person or @warned_on(other, device) == (old self).warned_on(other, device)
+  }
+
   if person == @owner { fail Rejection.owner_cannot_leave }
   if not @is_member(person) and not @invitations.has(person) { fail Rejection.not_a_member }
 
-  if @policy.devices_per_member is not none {
-    for device in @devices_of(person) { @release(device) }
+  if @policy.devices_per_member is not none { @release_places(person) }
+
+  spec released = self
+  prove released.has_same_warnings(old self)
+  prove every day: Date {
+    if (old self).has_nothing_after(day) { released.has_nothing_after(day) }
   }
 
   @invitations.swap_remove(person)
   if @members.swap_remove(person) is not none {
     @former_members.add(person)
     @forget_warnings(person)
+  }
+
+  prove every other: MemberId, device: DeviceId {
+    other == person or @warned_on(other, device) == released.warned_on(other, device)
   }
 }

@@ -11,8 +11,8 @@ pub spec fn Household.is_way_back(self, visit: Visit, remedy: Remedy, then: Reme
       :get_travel_pass => has_days
       :request_second_home => member.role == :child and not @has_two_homes(member)
       :declare_move => @may_move(visit.date)
-      :check_in_at_home => @has_room_for(visit)
-      :release_device => not @has_room_for(visit)
+      :check_in_at_home => not @would_stay_untied(visit)
+      :release_device => @would_stay_untied(visit)
       :accept_invitation | :ask_for_invitation | :get_own_plan => false
     }
   }

@@ -24,13 +24,54 @@ fn Household.is_at_home(self, visit: Visit) -> Bool {
   visit.network == @home or member.second_home == visit.network
 }
 
-// True if the visit's device is tied for all the tie days that follow it.
+// True if no member stands warned about the visit's device on any of the tie days that follow it.
 pub spec fn Household.has_come_home(self, visit: Visit) -> Bool {
-  @ties.get(visit.device) is some(tie) and time.days_between(visit.date, tie.checked_in_on) >= 0
+  every person: MemberId {
+    if @is_member(person) and @warned_on(person, visit.device) is some(date) {
+      not @would_tie(visit, visit.device, date)
+    }
+  }
 }
 
 pub spec fn Household.would_tie(self, visit: Visit, device: DeviceId, date: Date) -> Bool {
   device == visit.device and time.days_between(visit.date, date) <= @policy.tie_days
+}
+
+// What a visit does to the ties. It ties its own device for `tie_days`, or none at all, and never
+// shortens a tie, even if it arrives late. A device keeps its place, unless a new one needs it.
+pub spec fn Household.has_ties_after(
+  self,
+  before: Household,
+  visit: Visit,
+  is_tying: Bool,
+) -> Bool {
+  (every device: DeviceId, date: Date {
+    @is_tied(device, date)
+      == ((before.is_tied(device, date) and @ties.has(device))
+        or (is_tying and @would_tie(visit, device, date)))
+  })
+    and (every device: DeviceId {
+      if @ties.has(device) {
+        before.ties.has(device) or (is_tying and device == visit.device)
+      }
+    })
+    and (every device, tie in before.ties {
+      if @ties.get(device) is some(now) {
+        now.holder == tie.holder
+      } else {
+        is_tying
+          and not before.ties.has(visit.device)
+          and before.is_out_of_places(visit.member)
+          and before.is_first_to_go(device, visit.member, visit.date)
+      }
+    })
+    and (if is_tying
+        and not before.ties.has(visit.device)
+        and @policy.devices_per_member is not none {
+          @holds_place(visit.device, visit.member)
+        } else {
+          true
+        })
 }
 
 // Returns true if the member is at one of their homes, and then ties the device to it. If there's a
@@ -44,12 +85,15 @@ pub fn Household.check_in(edit self, visit: Visit) -> Bool {
   claim identical(self, Household {
     ..old self,
     ties: @ties,
+    warnings: @warnings,
     home_seen_on: @home_seen_on,
     latest_date: @latest_date,
   })
 
+  spec is_tying = result and not (old self).would_stay_untied(counted)
+
   claim if result {
-    @is_tied(visit.device, counted.date)
+    @is_tied(visit.device, counted.date) == is_tying and @ties.has(visit.device) == is_tying
   } else {
     identical(self, Household { ..old self, latest_date: @latest_date })
   }
@@ -58,10 +102,14 @@ pub fn Household.check_in(edit self, visit: Visit) -> Bool {
   claim @adds_nothing_after(old self, counted.date)
   claim if result { @has_come_home(counted) }
 
-  // It ties this device for `tie_days`, and never shortens a tie, even if it arrives late.
-  claim every device: DeviceId, date: Date {
-    @is_tied(device, date)
-      == ((old self).is_tied(device, date) or (result and @would_tie(counted, device, date)))
+  claim @has_ties_after(old self, counted, is_tying)
+
+  // Whether or not the device is tied or replaces another, it clears no other warning.
+  claim every person: MemberId, device: DeviceId {
+    if (old self).warned_on(person, device) is some(date) {
+      @warned_on(person, device) == date
+        or (result and @is_member(person) and @would_tie(counted, device, date))
+    }
   }
 
   date = counted_date(visit.date, visit.today)
@@ -94,6 +142,16 @@ pub fn Household.release_device(edit self, device: DeviceId) fails Rejection {
   }
 
   claim @has_same_warnings(old self)
+  claim identical(self, Household {
+    ..old self,
+    ties: @ties,
+    warnings: @warnings,
+    latest_date: @latest_date,
+  })
+
+  claim every person: MemberId {
+    if (old self).holds_place(device, person) { not @is_out_of_places(person) }
+  }
 
   if not @ties.has(device) { fail Rejection.unknown_device }
 
@@ -104,6 +162,18 @@ pub fn Household.release_device(edit self, device: DeviceId) fails Rejection {
 
 fn Household.release(edit self, device: DeviceId) {
   proved require @ties.has(device)
+
+  claim identical(self, Household { ..old self, ties: @ties, warnings: @warnings })
+  claim every other: DeviceId {
+    @ties.get(other) == if other == device { none } else { (old @ties).get(other) }
+  }
+
+  claim every person: MemberId {
+    if (old self).holds_place(device, person) { not @is_out_of_places(person) }
+  }
+
+  claim @has_same_warnings(old self)
+  claim every addressee, date in @warnings { (old @warnings).get(addressee) == date }
 
   // The warnings that this tie has cleared would otherwise come back.
   @clear_warnings(device, @ties[device].checked_in_on)

@@ -24,9 +24,37 @@ spec fn Household.has_same_warnings(self, before: Household) -> Bool {
   }
 }
 
+spec fn Household.would_clear(self, addressee: Addressee, device: DeviceId, on: Date) -> Bool {
+  addressee.device == device
+    and @is_member(addressee.person)
+    and @warnings.get(addressee) is some(date)
+    and time.days_between(on, date) <= @policy.tie_days
+}
+
 // Drops the members' warnings about this device that a tie from this check-in would reach.
 fn Household.clear_warnings(edit self, device: DeviceId, checked_in_on: Date) {
+  claim identical(self, Household { ..old self, warnings: @warnings })
+  claim every addressee: Addressee {
+    @warnings.get(addressee)
+      == if (old self).would_clear(addressee, device, checked_in_on) {
+        none
+      } else {
+        (old @warnings).get(addressee)
+      }
+  }
+
   for person, _ in @members {
+    invariant identical(self, Household { ..old self, warnings: @warnings })
+    invariant every addressee: Addressee {
+      @warnings.get(addressee)
+        == if (old self).would_clear(addressee, device, checked_in_on)
+            and not _rest.has(addressee.person) {
+              none
+            } else {
+              (old @warnings).get(addressee)
+            }
+    }
+
     addressee = Addressee { person, device }
     if @warnings.get(addressee) is some(date)
         and time.days_between(checked_in_on, date) <= @policy.tie_days {
@@ -52,6 +80,12 @@ fn Household.lift_warning(edit self, visit: Visit) {
 // Someone who joins or leaves is owed a new warning. An old one that came back into force would cut
 // short the grace period that they were last told of.
 fn Household.forget_warnings(edit self, person: MemberId) {
+  claim identical(self, Household { ..old self, warnings: @warnings })
+  claim every addressee: Addressee {
+    @warnings.get(addressee)
+      == if addressee.person == person { none } else { (old @warnings).get(addressee) }
+  }
+
   @warnings.retain((addressee, _) => addressee.person != person)
 }
 

@@ -70,10 +70,13 @@ pub fn Household.watch(edit self, attempt: Visit) -> Answer {
 
   // Only watching at a home ties a device, and only a device that's tied is let in as one.
   claim if basis == :tied_device { (old self).is_tied(visit.device, visit.date) }
-  claim every device: DeviceId, date: Date {
-    @is_tied(device, date)
-      == ((old self).is_tied(device, date)
-        or (basis is some(:home | :second_home) and @would_tie(visit, device, date)))
+
+  spec is_at_home = basis is some(:home | :second_home)
+  spec is_left_untied = is_at_home and (old self).would_stay_untied(visit)
+
+  claim @has_ties_after(old self, visit, is_at_home and not is_left_untied)
+  claim if result is :allow(allowed) {
+    allowed.tied == if is_left_untied { false } else { none }
   }
 
   // A verification counts for its own viewer, device and date. Someone who's asked for one stands
@@ -143,6 +146,7 @@ fn Household.challenge(edit self, visit: Visit) -> Answer {
 
   claim if result is :allow(allowed) {
     allowed.basis == :verified
+      and allowed.tied is none
       and @has_ever_joined(visit.member)
       and allowed.travel_days_left == @travel_days_left(visit.member, visit.date.year)
   }
