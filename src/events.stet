@@ -14,6 +14,7 @@ part events/dates
 part events/passes
 part events/promises
 part events/second_homes
+part events/ties
 part events/verifications
 part events/warnings
 
@@ -55,6 +56,7 @@ pub type Outcome =
 
 pub fn apply(edit plan: Household, event: Event) -> Outcome {
   claim plan.policy == (old plan).policy
+  claim cuts_no_tie_short(old plan, event, result, plan)
 
   // What one event does, for each of the rules that `replay` claims of a whole log.
   claim stays_in_the_present(old plan, event, plan)
@@ -63,6 +65,7 @@ pub fn apply(edit plan: Household, event: Event) -> Outcome {
   claim can_keep_promise(plan, event, result)
   claim keeps_passes(old plan, event, result, plan)
   claim keeps_second_homes(old plan, event, result, plan)
+  claim keeps_ties(old plan, event, result, plan)
   claim keeps_verifications(old plan, event, result, plan)
 
   match event {
@@ -93,6 +96,7 @@ pub fn apply(edit plan: Household, event: Event) -> Outcome {
 // Applies each event in turn. Given a new household and its log, this rebuilds it.
 pub fn replay(edit plan: Household, history: [Event]) -> List<Outcome> {
   spec starts_unwarned = (old plan).warnings.is_empty()
+  spec starts_untied = (old plan).ties.is_empty()
   spec starts_without_travel = (old plan).passes.is_empty() and (old plan).travel_dates.is_empty()
   spec starts_with_one_home = every person: MemberId { (old plan).second_home_of(person) is none }
 
@@ -122,6 +126,11 @@ pub fn replay(edit plan: Household, history: [Event]) -> List<Outcome> {
   // Every travel day is under a pass that was issued earlier, to that member and for that date.
   claim if starts_without_travel {
     every at in 0..history.size { follows_a_pass(history, result, at) }
+  }
+
+  // A device plays as tied only if it has been tied at a home since it was last released.
+  claim if starts_untied {
+    every at in 0..history.size { follows_a_tie(history, result, at) }
   }
 
   // No accepted verification is forgotten, so each counts toward its year's limit.
@@ -157,6 +166,13 @@ pub fn replay(edit plan: Household, history: [Event]) -> List<Outcome> {
     // So far, travel days have followed passes.
     invariant if starts_without_travel {
       every at in 0..done { follows_a_pass(history, outcomes, at) }
+    }
+
+    invariant if starts_untied { has_logged_ties(plan, history, outcomes) }
+
+    // So far, tied devices have been home.
+    invariant if starts_untied {
+      every at in 0..done { follows_a_tie(history, outcomes, at) }
     }
 
     outcomes.push(apply(edit plan, event))
