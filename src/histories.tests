@@ -399,6 +399,20 @@ test "a household that an earlier release saved is read, and its verification st
     == :verify(Warned { reason: :away_from_home, remedy: :get_travel_pass, grace_days_left: 6 })
 }
 
+test "a device in a household that an earlier release saved can be released" {
+  saved = `{"policy":{"tie_days":30,"grace_days":7,"max_members":4,"invitation_days":14,`
+    + `"travel_days_per_year":30,"max_pass_days":14,"days_between_moves":90},"owner":"ann",`
+    + `"home":"elm","home_seen_on":"2027-01-02","members":{"ann":{"role":"adult"}},`
+    + `"former_members":[],"invitations":{},`
+    + `"ties":{"tv":{"home":"elm","checked_in_on":"2027-01-02"}},"passes":{},"travel_dates":[],`
+    + `"warnings":[[{"person":"ann","device":"tv"},"2027-01-01"]],`
+    + `"verifications":[],"verified_dates":[],"latest_date":"2027-01-02"}`
+  var plan = json.decode_saved<Household>(saved)
+  expect plan.is_tied("tv", day(20)) and plan.places() is none
+  plan.release_device("tv")
+  expect plan.watch(visit(20, "ann", "tv", "inn")) is :verify(Warned { grace_days_left: 7, .. })
+}
+
 // This reads the saved text, so that it also covers a field that's added later. It skips a pass's
 // dates, which say nothing of when the pass was issued.
 fn event_dates_in(saved: Str) -> List<Date> {

@@ -43,3 +43,27 @@ awk 'BEGIN {
 [ "$(grep -c '"done"' out)" -eq $((50 * 5 * 100)) ]
 [ "$(grep -c '"verified_days_left":0' out)" -eq $((50 * 5 * (12 * 28 - 100))) ]
 [ "$(grep -c '"no_verified_days"' out)" -eq $((50 * 5 * (12 * 28 - 100))) ]
+
+# The same years with five places. Each month forty new devices come home and then go away, and the
+# first is released afterward. Ties last ten days, so the other four give way in the next month.
+sed 's/"tie_days": 30/"tie_days": 10, "devices_per_member": 5/' \
+  "$(dirname "$0")/../demo/household.json" > household.json
+awk 'BEGIN {
+  for (year = 2000; year < 2050; year++)
+    for (month = 1; month <= 12; month++) {
+      date = sprintf("%d-%02d-01", year, month)
+      for (device = 0; device < 40; device++) {
+        who = "\"date\":\"" date "\",\"member\":\"ann\",\"device\":\"" date " " device "\""
+        print "{\"event\":\"watch\"," who ",\"network\":\"elm\"}"
+        print "{\"event\":\"watch\"," who ",\"network\":\"inn\"}"
+      }
+      print "{\"event\":\"release_device\",\"device\":\"" date " 0\"}"
+    }
+}' > events
+
+"$PROGRAM" household.json events > out
+
+[ "$(grep -c '"tied_device"' out)" -eq $((50 * 12 * 5)) ]
+[ "$(grep -c '"tied":false' out)" -eq $((50 * 12 * 35)) ]
+[ "$(grep -c '"verify"' out)" -eq $((50 * 12 * 35)) ]
+[ "$(grep -c '"done"' out)" -eq $((50 * 12)) ]
