@@ -44,6 +44,9 @@ untied, the remedy is `release_device`, and `then` is `check_in_at_home`. So tha
 choose one, the answer to `list_devices` ends with `places`: each `device` that holds a place, tied
 or not, in the order that they took them, with its `member` and its latest `checked_in_on`.
 
+A household keeps the policy that it was created with. To give it a new limit, on devices or on
+verified days, replay its log under the new policy.
+
 ## Give today's date
 Devices have bad clocks, so **a service should give `today` with every event**. It's the service's
 own date as it handles the event.
@@ -55,9 +58,9 @@ own date as it handles the event.
 - It does nothing else. A pass or a listing may still be for the future.
 
 An event without `today` is believed, and so is a wrong `today`. One such date that's far ahead puts
-off the household's new refusals until then, and can keep a device tied, block a move or get that
-attempt refused. One that's behind can backdate a warning. Dates already recorded stay, so to mend a
-household, replay its log with the right ones.
+off the household's new refusals until then, and can keep a device tied, take another's place, block
+a move or get that attempt refused. One that's behind can backdate a warning. Dates already recorded
+stay, so to mend a household, replay its log with the right ones.
 
 ## The command
     stet build
@@ -107,7 +110,8 @@ there, where DIR is this project's src folder.
 
 It has no clock and does no I/O. Save a `Household` as JSON, or rebuild it from its log with
 `events.replay`. `check_in` returns whether the member is at a home, so under a limit, ask `is_tied`
-whether the device got a place. The service signs people in, and decides who may make each change.
+whether the device got a place. The service signs people in, and decides who may make each change,
+such as releasing a device.
 
 ## What's proved
 These hold of the library, for any history of events and whatever order its dates come in. An
@@ -132,10 +136,20 @@ event's date here is the one that it counts as.
   nobody's travel days. A second home counts from its approval until it's replaced or dropped or
   the child leaves, and at no other time.
 - A device is tied only when a member checks in or watches on it at one of their homes. It then
-  counts as tied on every date up to `tie_days` after that one, including all earlier dates.
-  `tied_devices` lists just those that are tied.
+  counts as tied on every date up to `tie_days` after that one, including all earlier dates, until
+  it's released. `tied_devices` lists just those that are tied.
+- A release by name is accepted just if the device has been tied and not released since. However a
+  device is released, it doesn't play as tied until it has been home again, no cleared warning comes
+  back, and the release changes none that stands.
+- Under a limit, every tied device holds one current member's place, and nobody has more than
+  `devices_per_member`. A visit at a home leaves its device untied just if it holds no place and the
+  member's are all taken by devices that are tied on that date. It clears the same warnings anyway.
+- No device loses a tie that's still running on an event's date, unless it's released by name or the
+  member whose place it holds is removed. Otherwise it loses its place only to a new device of that
+  member's, when they have no free place and none of theirs checked in before it.
 - The steps that an answer names are accepted, and the same attempt is then allowed, if they're
-  taken on its date with nothing in between.
+  taken on its date with nothing in between. If the first is `release_device`, any device in the
+  member's places will do.
 - Someone who's asked to verify can do so for that date, and then watch, just if they're told that
   they have a verified day left. With no limit, that's anyone who has ever joined. It counts only
   for the same viewer, device and date.
@@ -160,14 +174,15 @@ reach every basis, reason, remedy and rejection. That and the examples are all t
   aren't too few.
 - That `events.apply` hands an invitation, a move, a verification or a listing to the right call.
 - Which rejection is named, and when a removal or the withdrawal of a request is accepted.
-- The order of `list_devices`.
+- The order of `list_devices`, that its `places` leaves none out, and a check-in's `"tied":false`.
+- Which device gives up its place among equals, and that only one does.
 
 Saving a household, dating the warnings of one that was saved, adding the library to another
 project, and the command's input and output have tests of their own.
 
 ## What's checked as it runs
 Ids, dates and the policy are checked as they're read. So is a saved household: that it has its
-owner, keeps its limits on members, travel days and verified days, gives only children second homes,
-and has verifications only for people who have joined, each counted toward any limit.
+owner, keeps its limits on members, devices, travel days and verified days, gives only children
+second homes, and has verifications only for people who have joined, each counted toward any limit.
 
 NOTES.md has the open questions and the smaller rules.
