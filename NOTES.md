@@ -8,7 +8,7 @@ Each has the answer that the program gives today.
   to release the device again. Rule 13 holds in that order.
 - **Should an event without `today` be able to take over a place?** It can, since its date is
   believed. So a new device at home whose clock is far ahead can release one whose tie is really
-  still running. Rule 12 holds by the event's date, and by the real one if the service gives `today`.
+  still running. Rule 12 holds by the event's date, and by the real one if it gives `today`.
 
 ## Rules that must always hold
 1. My device is never refused until I've been warned and my grace period has ended.
@@ -59,8 +59,8 @@ Each has the answer that the program gives today.
 - However a device is released, cleared warnings stay cleared, and the rest keep their dates.
 - A member is warned about each device. Anyone else is warned once, for all of their devices.
 - A member's warning is cleared when the device checks in at a home, or plays for them on a travel
-  day, unless a tie from that check-in would have ended, or that day fell, before the warning's date.
-  It never just expires.
+  day, unless a tie from that check-in would have ended, or that day fell, before the warning's
+  date. It never just expires.
 - Joining or leaving clears all of a person's warnings. Withdrawing an invitation clears none.
 - A check-in away from home warns nobody and spends nothing.
 - A device with a new id gets a new grace period, so the service's ids have to be stable.

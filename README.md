@@ -53,8 +53,9 @@ own date as it handles the event.
 - A `watch` or a `record_verification` counts in every way as dated `today`, whatever its `date`.
 - In `check_in`, `invite`, `accept_invitation` and `declare_move`, a `date` after `today` counts as
   `today`. An earlier one stands, and **may be any amount early**, since a slow clock looks like a
-  late event. So a check-in can tie its device for too few days, an acceptance can use an invitation
-  that has since expired, and a move can be rejected as too soon or shorten the wait for the next.
+  late event. So a check-in can tie its device for too few days, or miss a place that has since come
+  free. An acceptance can use an invitation that has since expired, and a move can be rejected as
+  too soon or shorten the wait for the next.
 - It does nothing else. A pass or a listing may still be for the future.
 
 An event without `today` is believed, and so is a wrong `today`. One such date that's far ahead puts
