@@ -3,12 +3,13 @@
 ## Open questions
 Each has the answer that the program gives today.
 
-- **Should a check-in from before a release tie the device again, if it arrives after it?** It does,
-  since a release has no date and events take effect in the order that they arrive. The family has
-  to release the device again. Rule 13 holds in that order.
-- **Should an event without `today` be able to take over a place?** It can, since its date is
-  believed. So a new device at home whose clock is far ahead can release one whose tie is really
-  still running. Rule 12 holds by the event's date, and by the real one if it gives `today`.
+- **Should a shorter grace period take back days that someone was already told they had?** It
+  doesn't. The ticket says that the new number applies from then on, but rule 7 outranks it. They
+  keep those days on that device, even if they're warned anew. Everything else is shortened at once.
+- **What was promised in a household that was saved before grace periods could change?** It has only
+  its warnings to show, so each counts as a promise of the whole period, and a non-member's covers
+  all of their devices. A warning that was cleared before that save may have left no trace, so a
+  shorter period can cut into its days. Replaying the log recovers them.
 
 ## Rules that must always hold
 1. My device is never refused until I've been warned and my grace period has ended.
@@ -28,6 +29,8 @@ Each has the answer that the program gives today.
 12. My device never loses a tie that's still running, unless it's released by name or the member
     whose place it holds is removed.
 13. After a device is released, it doesn't play as tied until it has been home again.
+14. Changing the grace period never changes a tie, a place, or anyone's travel or verified days.
+15. A household's limit on verified days, if it has one, is always more than its grace period.
 
 ## Other rules
 - Given `today`, a watch or a verification counts as dated then. A check-in, invitation, acceptance
@@ -86,10 +89,18 @@ Each has the answer that the program gives today.
 - Events take effect in the order that they arrive. A date says when its event happened, so a move
   can't be scheduled by dating it ahead. An acceptance that's dated before its invitation counts.
 - A warning is dated by the latest watch, check-in or accepted change in the household so far, so a
-  late event doesn't backdate it. No answer gives more days left than `grace_days`.
+  late event doesn't backdate it, and isn't told of more days than were left on the warning's date.
+- `set_grace_days` gives members and non-members a new grace period, which counts from each standing
+  warning's own date. It warns nobody and clears no warning, and its `today` is ignored. A number
+  that isn't less than `verified_days_per_year` is rejected as `grace_too_long`.
+- A longer period helps at once, even after a refusal. Its days can be taken back until a `verify`
+  answer has told of them.
+- Days that are kept after a shortening are days of grace in every way: answers count down to the
+  last of them, and verifying works. Only then does an answer give more days than `grace_days`.
 - A household that was saved without a latest date takes the newest date in its records, apart from
   its passes. Releasing a device doesn't set that date back.
-- A household keeps the policy that it was created with, so it gets a new limit only when its log is
-  replayed under a new policy. The log's events then count toward that limit.
+- Apart from its grace period, a household keeps the policy that it was created with, so it gets a
+  new limit only when its log is replayed under a new policy. The log's events then count toward
+  that limit, and its changes of grace period are judged by it.
 - Ids and network labels can't be empty, and match only if they're spelled exactly alike. A home
   is one network label.

@@ -44,6 +44,12 @@ untied, the remedy is `release_device`, and `then` is `check_in_at_home`. So tha
 choose one, the answer to `list_devices` ends with `places`: each `device` that holds a place, tied
 or not, in the order that they took them, with its `member` and its latest `checked_in_on`.
 
+Releases and places have two limits:
+- A release has no date, so a check-in that arrives after it ties the device again, whatever its
+  date. The family then has to release the device again.
+- An event without `today` is believed, even when it takes over a place. So a new device at home
+  whose clock is far ahead can release one whose tie is really still running.
+
 A household keeps the policy that it was created with. To give it a new limit, on devices or on
 verified days, replay its log under the new policy.
 
