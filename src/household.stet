@@ -21,6 +21,7 @@ part household/dates
 part household/members
 part household/moves
 part household/places
+part household/promises
 part household/remedies
 part household/second_homes
 part household/ties
@@ -42,6 +43,7 @@ pub type Household {
   pub readonly passes: Map<MemberId, List<Pass>> = Map(),
   pub readonly travel_dates: Map<(MemberId, Year), Set<Date>> = Map(),
   pub readonly warnings: Map<Addressee, Date> = Map(),
+  promises: Map<Addressee, Promise> = Map(),
   verifications: Set<Verified> = Set(),
   verified_dates: Map<(MemberId, Year), Set<Date>> = Map(),  // Kept only if there's a limit.
   pub readonly latest_date: Date? = none,  // Of any watch, check-in or accepted change.
@@ -199,6 +201,7 @@ pub fn Household.new(policy: Policy, owner: MemberId, home: Network) -> Househol
     and result.passes.is_empty()
     and result.travel_dates.is_empty()
     and result.warnings.is_empty()
+    and result.promises.is_empty()
     and result.verifications.is_empty()
     and result.verified_dates.is_empty()
 

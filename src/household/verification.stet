@@ -94,7 +94,7 @@ pub fn Household.record_verification(edit self, verification: Verification) fail
   if not @has_ever_joined(member) { fail Rejection.not_a_member }
 
   warned_on = @warned_on(member, device) else fail Rejection.nothing_to_verify
-  if @grace_days_left(warned_on, date) is none { fail Rejection.grace_has_ended }
+  if @grace_days_left(member, device, warned_on, date) is none { fail Rejection.grace_has_ended }
 
   days_left = @verified_days_left(member, date)
   if days_left == 0 { fail Rejection.no_verified_days }

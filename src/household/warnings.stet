@@ -91,7 +91,13 @@ fn Household.forget_warnings(edit self, person: MemberId) {
 
 // Returns none once the grace period has ended. An attempt that's dated before the warning is
 // late, so it isn't told of more days than the warning gave.
-fn Household.grace_days_left(self, warned_on: Date, date: Date) -> Int? {
-  days_left = @policy.grace_days - max(time.days_between(warned_on, date), 0)
+fn Household.grace_days_left(
+  self,
+  person: MemberId,
+  device: DeviceId,
+  warned_on: Date,
+  date: Date,
+) -> Int? {
+  days_left = @grace_period(person, device, warned_on) - max(time.days_between(warned_on, date), 0)
   if days_left >= 0 { days_left } else { none }
 }

@@ -190,22 +190,25 @@ fn Household.challenge(edit self, visit: Visit) -> Answer {
 
   verified_days_left = @verified_days_left(visit.member, visit.date)
   warned_on = @warned_on(visit.member, visit.device) else {
-    @warnings[@addressee(visit.member, visit.device)] = @date_reached(visit.date)
+    date = @date_reached(visit.date)
+    @warnings[@addressee(visit.member, visit.device)] = date
+    @promise_grace(visit, date)
     return :verify(Warned {
       reason,
       remedy,
       then,
-      grace_days_left: @policy.grace_days,
+      grace_days_left: @grace_period(visit.member, visit.device, date),
       verified_days_left,
     })
   }
 
-  grace_days_left = @grace_days_left(warned_on, visit.date)
+  grace_days_left = @grace_days_left(visit.member, visit.device, warned_on, visit.date)
     else return :refuse(Refused { reason, remedy, then, warned_on })
 
   verification = Verified { date: visit.date, member: visit.member, device: visit.device }
   if @verifications.has(verification) { return @allow(visit, :verified) }
 
+  @promise_grace(visit, warned_on)
   :verify(Warned { reason, remedy, then, grace_days_left, verified_days_left })
 }
 

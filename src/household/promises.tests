@@ -1,0 +1,72 @@
+import json
+import ../fixtures { day, family, pass, visit }
+
+fn Household.set_grace_days(edit self, days: Size) {
+  @policy = Policy { ..@policy, grace_days: days }
+}
+
+test "days that were told of outlast a shorter grace period, and verifying works on them" {
+  var plan = family()
+  expect plan.watch(visit(0, "ann", "tv", "inn")) is :verify(Warned { grace_days_left: 7, .. })
+  plan.set_grace_days(2)
+  plan = json.decode_saved<Household>(json.encode(plan))
+  expect plan.watch(visit(1, "ann", "tv", "inn")) is :verify(Warned { grace_days_left: 6, .. })
+  expect plan.watch(visit(1, "ann", "phone", "inn")) is :verify(Warned { grace_days_left: 2, .. })
+  expect plan.watch(visit(7, "ann", "tv", "inn")) is :verify(Warned { grace_days_left: 0, .. })
+  plan.record_verification(Verification { date: day(7), member: "ann", device: "tv" })
+  expect plan.watch(visit(7, "ann", "tv", "inn")) is :allow(_)
+  expect plan.watch(visit(8, "ann", "tv", "inn")) is :refuse(_)
+}
+
+test "days that were told of outlast their warning, however it's cleared" {
+  var plan = family()
+  expect plan.watch(visit(0, "kit", "tv", "inn")) is :verify(_)
+  match each(0..3) {
+    0 => plan.remove_member("kit")
+    1 => {
+      plan.issue_pass("kit", pass(1, 1))
+      expect plan.watch(visit(1, "kit", "tv", "inn")) is :allow(_)
+    }
+    else => {
+      expect plan.check_in(visit(1, "kit", "tv", "elm"))
+      plan.release_device("tv")
+    }
+  }
+
+  plan.set_grace_days(0)
+  expect plan.watch(visit(2, "kit", "tv", "inn")) is :verify(Warned { grace_days_left: 5, .. })
+  expect plan.watch(visit(7, "kit", "tv", "inn")) is :verify(Warned { grace_days_left: 0, .. })
+  expect plan.watch(visit(8, "kit", "tv", "inn")) is :refuse(refused)
+    and refused.warned_on == day(2)
+}
+
+test "a longer period can be taken back until it has been told of" {
+  var plan = family()
+  expect plan.watch(visit(0, "ann", "tv", "inn")) is :verify(_)
+  expect plan.watch(visit(0, "ann", "phone", "inn")) is :verify(_)
+  plan.set_grace_days(14)
+  expect plan.watch(visit(9, "ann", "tv", "inn")) is :verify(Warned { grace_days_left: 5, .. })
+  plan.set_grace_days(3)
+  expect plan.watch(visit(9, "ann", "phone", "inn")) is :refuse(_)
+  expect plan.watch(visit(14, "ann", "tv", "inn")) is :verify(Warned { grace_days_left: 0, .. })
+  expect plan.watch(visit(15, "ann", "tv", "inn")) is :refuse(_)
+}
+
+test "a stranger keeps their days only on the devices where they were told of them" {
+  var plan = family()
+  expect plan.watch(visit(0, "zed", "tv", "inn")) is :verify(_)
+  expect plan.watch(visit(1, "zed", "phone", "inn")) is :verify(_)
+  plan.set_grace_days(2)
+  expect plan.watch(visit(3, "zed", "tablet", "inn")) is :refuse(_)
+  expect plan.watch(visit(7, "zed", each("tv", "phone"), "inn")) is :verify(_)
+}
+
+test "days that a late event was told of count from its warning" {
+  var plan = family()
+  expect plan.check_in(visit(50, "ann", "phone", "elm"))
+  expect plan.watch(visit(20, "ann", "tv", "inn")) is :verify(Warned { grace_days_left: 7, .. })
+  plan.set_grace_days(2)
+  expect plan.watch(visit(20, "ann", "tv", "inn")) is :verify(Warned { grace_days_left: 7, .. })
+  expect plan.watch(visit(57, "ann", "tv", "inn")) is :verify(Warned { grace_days_left: 0, .. })
+  expect plan.watch(visit(58, "ann", "tv", "inn")) is :refuse(_)
+}
