@@ -331,6 +331,24 @@ test "a saved household reads back the same" (limits: Limits, steps: [Step; 40])
   expect json.decode_saved<Household>(json.encode(plan)) == plan
 }
 
+// Saves the household as the release before promises did.
+fn saved_the_old_way(plan: Household) -> Text {
+  saved = json.encode(plan)
+  (before, rest) = saved.cut_text(`"promises":`)
+  (_, after) = (rest else panic("it has promises")).cut_text(`"verifications":`)
+  before.replace(`"stet_version":2,`, "") + `"verifications":` + (after else panic("they're next"))
+}
+
+test "a household that was saved without promises loses nothing else" (
+  limits: Limits,
+  steps: [Step; 40],
+) {
+  var plan = family(limits.policy())
+  _ = events.replay(edit plan, history_of(steps))
+  saved = saved_the_old_way(plan)
+  expect saved_the_old_way(json.decode_saved<Household>(saved)) == saved
+}
+
 // `==` ignores the order of a Map, which list_devices shows.
 test "saving and reading back between events changes no outcome" (
   limits: Limits,
@@ -358,7 +376,7 @@ test "a saved household that breaks its limits isn't read" {
     (`"role":"child"`, `"role":"adult"`),
     (`"member":"kit"`, `"member":"zed"`),
   )
-  damaged = json.encode(plan).replace(right, wrong)
+  damaged = each(json.encode(plan), saved_the_old_way(plan)).replace(right, wrong)
   expect json.decode_saved<Household>(damaged) fails json.Error { .. }
 }
 
@@ -376,7 +394,7 @@ test "a saved household that breaks its limit on verified days isn't read" {
     (`"2027-01-02","2027-01-03"`, `"2027-01-03"`),
     (`["ann",2027]`, `["kit",2027]`),
   )
-  damaged = json.encode(plan).replace(right, wrong)
+  damaged = each(json.encode(plan), saved_the_old_way(plan)).replace(right, wrong)
   expect json.decode_saved<Household>(damaged) fails json.Error { .. }
 }
 

@@ -23,6 +23,7 @@ part household/moves
 part household/places
 part household/promises
 part household/remedies
+part household/saved
 part household/second_homes
 part household/ties
 part household/travel
@@ -43,7 +44,7 @@ pub type Household {
   pub readonly passes: Map<MemberId, List<Pass>> = Map(),
   pub readonly travel_dates: Map<(MemberId, Year), Set<Date>> = Map(),
   pub readonly warnings: Map<Addressee, Date> = Map(),
-  promises: Map<Addressee, Promise> = Map(),
+  promises: Map<Addressee, Promise> = Map(),  // One with no device is from an old save.
   verifications: Set<Verified> = Set(),
   verified_dates: Map<(MemberId, Year), Set<Date>> = Map(),  // Kept only if there's a limit.
   pub readonly latest_date: Date? = none,  // Of any watch, check-in or accepted change.
@@ -188,7 +189,11 @@ pub type Household {
   }
 
 // A service can save a household between calls. Reading one back checks the limits above.
-pub Household is Json { is_saved = true }
+pub Household is Json {
+  is_saved = true
+  version = 2
+  fn upgrade(take old: HouseholdV1) -> Household { old.upgraded() }
+}
 
 pub fn Household.new(policy: Policy, owner: MemberId, home: Network) -> Household {
   claim result.policy == policy and result.owner == owner and result.home == home
