@@ -32,6 +32,7 @@ pub type Event =
   | drop_second_home(SecondHome)
   | declare_move(Move)
   | record_verification(Verification)
+  | set_grace_days(GracePeriod)
 
 pub Event is Json { tag = :member("event") }
 
@@ -45,6 +46,7 @@ pub data Invite { date: Date, member: MemberId, role: Role, today: Date? = none 
 pub data IssuePass { member: MemberId, from: Date, through: Date, today: Date? = none }
 pub data SecondHome { member: MemberId, network: Network, today: Date? = none }
 pub data Move { date: Date, network: Network, today: Date? = none }
+pub data GracePeriod { grace_days: Size, today: Date? = none }
 
 pub type Outcome =
   | answered(Answer)
@@ -86,6 +88,7 @@ pub fn apply(edit plan: Household, event: Event) -> Outcome {
     :drop_second_home(home) => plan.drop_second_home(home.member, home.network)
     :declare_move(move) => plan.declare_move(move.network, move.date, move.today)
     :record_verification(verification) => plan.record_verification(verification)
+    :set_grace_days(period) => plan.set_grace_days(period.grace_days)
   } catch rejection {
     return :rejected(rejection)
   }

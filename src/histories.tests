@@ -4,7 +4,8 @@ import random
 import time { Date }
 import ./answers { Basis, Reason, Refused, Remedy, Warned }
 import ./events {
-  Event, Invite, IssuePass, MemberOnDate, Move, OnDate, OneDevice, OneMember, Outcome, SecondHome,
+  Event, GracePeriod, Invite, IssuePass, MemberOnDate, Move, OnDate, OneDevice, OneMember, Outcome,
+  SecondHome,
 }
 import ./fixtures { day, family, pass, remedy_in, usual_policy, visit }
 import ./household { Household, Role, Verification, Visit }
@@ -19,6 +20,7 @@ type Who = ann | kit | ben
 type Screen = phone | tv | tablet
 type Place = elm | oak | inn
 type Days = Int where 0 <= it <= 3
+type GraceDays = Int where 0 <= it <= 6
 type Places = Int where 1 <= it <= 2
 type PassDays = Int where 0 <= it <= 4  // A pass for 0 days ends before it starts.
 
@@ -47,6 +49,7 @@ type Action =
   | approve
   | drop
   | move
+  | set_grace(GraceDays)
 
 // How far a step's date is from the calendar's.
 table Timing | offset: Int {
@@ -110,6 +113,7 @@ fn history_of(steps: [Step]) -> List<Event> {
         :approve => :approve_second_home(SecondHome { member, network, today })
         :drop => :drop_second_home(SecondHome { member, network, today })
         :move => :declare_move(Move { date, network, today })
+        :set_grace(grace_days) => :set_grace_days(GracePeriod { grace_days, today })
       })
     }
   }
@@ -179,6 +183,7 @@ fn random_step(edit rng: random.Rng) -> Step {
     :approve,
     :drop,
     :move,
+    :set_grace(rng.below(7)),
   ]
   actions = changes + List.filled(6, Action.watch) + List.filled(3, Action.watch_away)
   services: List<Timing?> = [none, :on_time]

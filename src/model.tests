@@ -4,7 +4,8 @@
 import time { Date }
 import ./answers { Allowed, Answer, Basis, Reason, Refused, Remedy, Warned }
 import ./events {
-  Event, Invite, IssuePass, MemberOnDate, Move, OnDate, OneDevice, OneMember, Outcome, SecondHome,
+  Event, GracePeriod, Invite, IssuePass, MemberOnDate, Move, OnDate, OneDevice, OneMember, Outcome,
+  SecondHome,
 }
 import ./fixtures { day }
 import ./household { Place, Verification, Visit }
@@ -30,6 +31,7 @@ pub data Model {
   travel_days: List<(MemberId, Date)> = [],
   member_warnings: List<Visit> = [],
   outsider_warnings: List<Visit> = [],
+  promises: List<(Visit, Int)> = [],  // Each `verify` answer, with the number of its last day.
   verifications: List<Verification> = [],
   dates: List<Date> = [day(0)],  // Of each watch, check-in and accepted change.
 }
@@ -60,6 +62,7 @@ pub fn as_counted(event: Event) -> Event {
     :request_second_home(home) => :request_second_home(SecondHome { ..home, today: none })
     :approve_second_home(home) => :approve_second_home(SecondHome { ..home, today: none })
     :drop_second_home(home) => :drop_second_home(SecondHome { ..home, today: none })
+    :set_grace_days(period) => :set_grace_days(GracePeriod { ..period, today: none })
   }
 }
 
@@ -78,6 +81,7 @@ pub fn Model.apply(edit self, event: Event) -> Outcome {
     :drop_second_home(home) => @drop(home)
     :declare_move(move) => @move(move)
     :record_verification(passed) => @verify(passed)
+    :set_grace_days(period) => @set_grace(period.grace_days)
   } catch rejection {
     return :rejected(rejection)
   }
@@ -198,6 +202,24 @@ fn Model.warned_on(self, person: MemberId, device: DeviceId) -> Date? {
   }
 }
 
+fn Model.set_grace(edit self, days: Size) {
+  if @policy.verified_days_per_year is some(limit) and not (days < limit) {
+    fail Rejection.grace_too_long
+  }
+
+  @policy = Policy { ..@policy, grace_days: days }
+}
+
+// The number of the last day of grace: the present period's, or any later one that was told of.
+fn Model.last_day(self, person: MemberId, device: DeviceId, warned_on: Date) -> Int {
+  var last = warned_on.day_number() + @policy.grace_days
+  for (told, through) in @promises {
+    if told.member == person and told.device == device { last = max(last, through) }
+  }
+
+  last
+}
+
 fn Model.verified_days_left(self, person: MemberId, date: Date) -> Int? {
   limit = try @policy.verified_days_per_year
   if not @ever_joined.has(person) { return 0 }
@@ -211,7 +233,10 @@ fn Model.verified_days_left(self, person: MemberId, date: Date) -> Int? {
 fn Model.verify(edit self, passed: Verification) {
   if not @ever_joined.has(passed.member) { fail Rejection.not_a_member }
   warned_on = @warned_on(passed.member, passed.device) else fail Rejection.nothing_to_verify
-  if not is_within(@policy.grace_days, warned_on, passed.date) { fail Rejection.grace_has_ended }
+  if passed.date.day_number() > @last_day(passed.member, passed.device, warned_on) {
+    fail Rejection.grace_has_ended
+  }
+
   if @verified_days_left(passed.member, passed.date) is some(left) and left < 1 {
     fail Rejection.no_verified_days
   }
@@ -383,30 +408,21 @@ fn Model.watch(edit self, visit: Visit) -> Answer {
   remedy = @remedy(visit)
   then = @second_step(visit)
   verified_days_left = @verified_days_left(member, date)
-  warned_on = @warned_on(member, device) else {
+  is_new = @warned_on(member, device) is none
+  if is_new {
     edit warnings = if @members.has(member) { @member_warnings } else { @outsider_warnings }
     warnings.push(Visit { ..visit, date: @dates.max() else panic("this visit is among them") })
-    return :verify(Warned {
-      reason,
-      remedy,
-      then,
-      grace_days_left: @policy.grace_days,
-      verified_days_left,
-    })
   }
 
-  elapsed = max(date, warned_on).day_number() - warned_on.day_number()
-  if elapsed > @policy.grace_days {
+  warned_on = @warned_on(member, device) else panic("they've been warned by now")
+  last_day = @last_day(member, device, warned_on)
+  grace_days_left = last_day - max(date, warned_on).day_number()
+  if grace_days_left < 0 {
     :refuse(Refused { reason, remedy, then, warned_on })
-  } else if @verifications.has(Verification { date, member, device }) {
+  } else if not is_new and @verifications.has(Verification { date, member, device }) {
     :allow(Allowed { basis: :verified, travel_days_left: @days_left(visit) })
   } else {
-    :verify(Warned {
-      reason,
-      remedy,
-      then,
-      grace_days_left: @policy.grace_days - elapsed,
-      verified_days_left,
-    })
+    @promises.push((visit, last_day))
+    :verify(Warned { reason, remedy, then, grace_days_left, verified_days_left })
   }
 }

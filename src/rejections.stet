@@ -20,3 +20,4 @@ pub type Rejection =
   | grace_has_ended
   | no_verified_days
   | unknown_device
+  | grace_too_long

@@ -41,6 +41,9 @@ fn main() {
   plan.release_device("tv")
   Console.print("{plan.is_tied("tv", date)} {json.encode(plan.places())}")
 
+  plan.set_grace_days(14)
+  Console.print("{json.decode_saved<Household>(json.encode(plan)).policy.grace_days}")
+
   outcome = events.apply(edit plan, :remove_member(OneMember { member: owner }))
   Console.print("{outcome == :rejected(Rejection.owner_cannot_leave)}")
 }
@@ -51,5 +54,6 @@ diff - out <<'END'
 {"result":"allow","basis":"home","travel_days_left":30}
 "2027-01-01"
 false []
+14
 true
 END

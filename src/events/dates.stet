@@ -17,6 +17,7 @@ spec fn is_handled_by(event: Event, day: Date) -> Bool {
     :request_second_home(home) | :approve_second_home(home) | :drop_second_home(home) => home.today
     :declare_move(move) => move.today
     :record_verification(verification) => verification.today
+    :set_grace_days(period) => period.today
   }
 
   given is some(today) and today <= day

@@ -1,10 +1,6 @@
 import json
 import ../fixtures { day, family, pass, visit }
 
-fn Household.set_grace_days(edit self, days: Size) {
-  @policy = Policy { ..@policy, grace_days: days }
-}
-
 test "days that were told of outlast a shorter grace period, and verifying works on them" {
   var plan = family()
   expect plan.watch(visit(0, "ann", "tv", "inn")) is :verify(Warned { grace_days_left: 7, .. })

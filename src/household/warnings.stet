@@ -89,6 +89,23 @@ fn Household.forget_warnings(edit self, person: MemberId) {
   @warnings.retain((addressee, _) => addressee.person != person)
 }
 
+// Gives everyone a new grace period, which also counts from the warnings that already stand. A
+// shorter one takes back no day that a viewer has been told they have on a device.
+pub fn Household.set_grace_days(edit self, grace_days: Size) fails Rejection {
+  claim fails == ((old @policy).verified_days_per_year is some(limit) and grace_days >= limit)
+
+  // Nothing else changes: no tie, place, travel day, verified day, warning or promise.
+  claim if succeeds {
+    identical(self, Household { ..old self, policy: Policy { ..old @policy, grace_days } })
+  }
+
+  if @policy.verified_days_per_year is some(limit) and grace_days >= limit {
+    fail Rejection.grace_too_long
+  }
+
+  @policy = Policy { ..@policy, grace_days }
+}
+
 // Returns none once the grace period has ended. An attempt that's dated before the warning is
 // late, so it isn't told of more days than the warning gave.
 fn Household.grace_days_left(
