@@ -11,6 +11,7 @@ import ./policy { Policy }
 import ./rejections { Rejection }
 
 part events/dates
+part events/grace
 part events/passes
 part events/promises
 part events/second_homes
@@ -57,14 +58,14 @@ pub type Outcome =
   | rejected(Rejection)
 
 pub fn apply(edit plan: Household, event: Event) -> Outcome {
-  claim plan.policy == (old plan).policy
+  claim changes_only_grace(old plan, event, result, plan)
   claim cuts_no_tie_short(old plan, event, result, plan)
 
   // What one event does, for each of the rules that `replay` claims of a whole log.
   claim stays_in_the_present(old plan, event, plan)
   claim keeps_date(old plan, event, result, plan)
   claim keeps_warnings(old plan, event, result, plan)
-  claim can_keep_promise(plan, event, result)
+  claim keeps_promises(old plan, event, result, plan)
   claim keeps_passes(old plan, event, result, plan)
   claim keeps_second_homes(old plan, event, result, plan)
   claim keeps_ties(old plan, event, result, plan)
@@ -105,6 +106,10 @@ pub fn replay(edit plan: Household, history: [Event]) -> List<Outcome> {
 
   claim result.size == history.size
 
+  // The last grace period that was accepted is in force, and the rest of the policy is as it was.
+  claim plan.policy.grace_days == grace_days_at(history, history.size, (old plan).policy)
+  claim is_same_but_for_grace((old plan).policy, plan.policy)
+
   // If the service dates every event, the household never gets ahead of it.
   claim every day: Date {
     if (old plan).has_nothing_after(day)
@@ -141,15 +146,18 @@ pub fn replay(edit plan: Household, history: [Event]) -> List<Outcome> {
 
   var outcomes = List<Outcome>()
   for done, event in history {
-    invariant outcomes.size == done and plan.policy == (old plan).policy
+    invariant outcomes.size == done and is_same_but_for_grace((old plan).policy, plan.policy)
+    invariant plan.policy.grace_days == grace_days_at(history, done, (old plan).policy)
 
     // Each rule has an invariant that ties the household to the log, and one for the claim so far.
     invariant has_reached_all(plan, history, outcomes)
-    invariant if starts_unwarned { has_logged_warnings(plan, history, outcomes) }
+    invariant if starts_unwarned {
+      has_logged_warnings(plan, history, outcomes, (old plan).policy)
+    }
 
     // So far, refusals have followed warnings.
     invariant if starts_unwarned {
-      every at in 0..done { follows_a_warning(history, outcomes, at, plan.policy) }
+      every at in 0..done { follows_a_warning(history, outcomes, at, (old plan).policy) }
     }
 
     invariant every at in 0..done { can_keep_promise(plan, history[at], outcomes[at]) }

@@ -139,8 +139,12 @@ pub type Household {
     }
   }
 
-  // The owner is fixed. So is the policy, so a grace period that was promised can't shrink.
-  claim every pub method { @owner == old @owner and @policy == old @policy }
+  // The owner is fixed. So is the policy, apart from a change of grace period.
+  claim every pub method { @owner == old @owner }
+  claim every pub method except [set_grace_days] { @policy == old @policy }
+
+  // Only an answer promises days of grace, and nothing else takes any back.
+  claim every pub method except [watch] { identical(@promises, old @promises) }
 
   // Only a declared move changes the main home, or the wait for the next one.
   claim every pub method except [declare_move] { @home == old @home and @moved_on == old @moved_on }

@@ -17,15 +17,29 @@ spec fn breaks_no_promise(history: [Event], outcomes: [Outcome], at: Int) -> Boo
   }
 }
 
-// True if the days left that this outcome gave fit in the viewer's present grace period, and would
-// fit in a new one.
+// The rest ties the log to the household, for the proof.
+
+// True if the household has promised the days left that this outcome gave.
 spec fn can_keep_promise(plan: Household, event: Event, outcome: Outcome) -> Bool {
   :watch(told) = event else return true
   :answered(:verify(warned)) = outcome else return true
-  if not plan.has_reached(answered_on(told)) or warned.grace_days_left > plan.policy.grace_days {
-    return false
-  }
+  plan.has_promised(told.member, told.device, answered_on(told), warned.grace_days_left)
+}
 
-  date = plan.warned_on(told.member, told.device) else return true
-  time.days_between(date, answered_on(told)) + warned.grace_days_left <= plan.policy.grace_days
+spec fn keeps_promises(
+  before: Household,
+  event: Event,
+  outcome: Outcome,
+  after: Household,
+) -> Bool {
+  can_keep_promise(after, event, outcome)
+    and (every person: MemberId, device: DeviceId, date: Date, days: Int {
+      if before.has_promised(person, device, date, days) {
+        after.has_promised(person, device, date, days)
+      }
+    })
+    and if outcome is :answered(:refuse(_)) {
+      event is :watch(visit)
+        and not before.has_promised(visit.member, visit.device, answered_on(visit), 0)
+    }
 }

@@ -23,10 +23,10 @@ spec fn is_no_later(event: Event, outcome: Outcome, limit: Date) -> Bool {
   if date_of(event, outcome) is some(date) { time.days_between(date, limit) >= 0 } else { true }
 }
 
-spec fn gives(event: Event, outcome: Outcome, warning: Warning, policy: Policy) -> Bool {
+spec fn gives(event: Event, outcome: Outcome, warning: Warning, grace_days: Int) -> Bool {
   event is :watch(visit)
     and outcome is :answered(:verify(warned))
-    and warned.grace_days_left == policy.grace_days
+    and warned.grace_days_left >= grace_days
     and visit.member == warning.person
     and warning.is_member == (warned.reason != :not_a_member)
     and (visit.device == warning.device or not warning.is_member)
@@ -64,7 +64,7 @@ spec fn stands(
   policy: Policy,
 ) -> Bool {
   now <= history.size and now <= outcomes.size and any given in 0..now {
-    gives(history[given], outcomes[given], warning, policy)
+    gives(history[given], outcomes[given], warning, grace_days_at(history, given, policy))
       and every at in 0..=given { is_no_later(history[at], outcomes[at], warning.date) }
       and every at in given + 1..now { not clears(history[at], outcomes[at], warning, policy) }
   }
@@ -82,7 +82,7 @@ spec fn follows_a_warning(history: [Event], outcomes: [Outcome], at: Int, policy
   }
 
   stands(history, outcomes, at, warning, policy)
-    and time.days_between(warning.date, answered_on(visit)) > policy.grace_days
+    and time.days_between(warning.date, answered_on(visit)) > grace_days_at(history, at, policy)
 }
 
 // The rest ties the log to the household, for the proof.
@@ -106,7 +106,8 @@ spec fn keeps_warnings(
   (every warning: Warning {
     if holds(after, warning) {
       (holds(before, warning) and not clears(event, outcome, warning, after.policy))
-        or (gives(event, outcome, warning, after.policy) and after.latest_date == warning.date)
+        or (gives(event, outcome, warning, before.policy.grace_days)
+          and after.latest_date == warning.date)
     }
   })
     and (if outcome is :answered(:refuse(refused)) {
@@ -117,7 +118,7 @@ spec fn keeps_warnings(
           is_member: refused.reason != :not_a_member,
           date: refused.warned_on,
         })
-        and time.days_between(refused.warned_on, answered_on(visit)) > after.policy.grace_days
+        and time.days_between(refused.warned_on, answered_on(visit)) > before.policy.grace_days
     } else {
       true
     })
@@ -129,10 +130,13 @@ spec fn has_reached_all(plan: Household, history: [Event], outcomes: [Outcome]) 
   }
 }
 
-spec fn has_logged_warnings(plan: Household, history: [Event], outcomes: [Outcome]) -> Bool {
+spec fn has_logged_warnings(
+  plan: Household,
+  history: [Event],
+  outcomes: [Outcome],
+  policy: Policy,
+) -> Bool {
   every warning: Warning {
-    if holds(plan, warning) {
-      stands(history, outcomes, outcomes.size, warning, plan.policy)
-    }
+    if holds(plan, warning) { stands(history, outcomes, outcomes.size, warning, policy) }
   }
 }

@@ -65,6 +65,10 @@ fn Household.has_room_for(self, visit: Visit) -> Bool {
 
 // Returns true if this person has a free place, or has now that a device has been released for it.
 fn Household.make_room(edit self, person: MemberId, date: Date) -> Bool {
+  claim every day: Date {
+    if (old self).has_nothing_after(day) { @has_nothing_after(day) }
+  }
+
   if @has_free_place(person) { return true }
 
   replaced = @device_to_replace(person, date) else return false

@@ -25,3 +25,62 @@ fn Household.promise_grace(edit self, visit: Visit, warned_on: Date) {
 
   @promises[viewer] = Promise { warned_on, grace_days: @policy.grace_days }
 }
+
+// The rest is for claims.
+
+// True if this person has been told that their grace on this device lasts for at least this many
+// days after this date.
+pub spec fn Household.has_promised(
+  self,
+  person: MemberId,
+  device: DeviceId,
+  date: Date,
+  days: Int,
+) -> Bool {
+  lasts(@promises.get(Addressee { person, device }), date, days)
+    or lasts(@promises.get(Addressee { person, device: none }), date, days)
+}
+
+spec fn lasts(promise: Promise?, date: Date, days: Int) -> Bool {
+  promise is some(told) and time.days_between(told.warned_on, date) + days <= told.grace_days
+}
+
+// True if this date is within the warning's grace period as it is now, or as it was promised.
+spec fn Household.is_in_grace(
+  self,
+  person: MemberId,
+  device: DeviceId,
+  warned_on: Date,
+  date: Date,
+) -> Bool {
+  time.days_between(warned_on, date) <= @policy.grace_days or @has_promised(person, device, date, 0)
+}
+
+// True if these days left run to the end of the warning's grace period, and go past it only as far
+// as was promised. For a late attempt, they count from the warning's date.
+spec fn Household.allows_days(self, visit: Visit, warned_on: Date, days_left: Int) -> Bool {
+  period = max(time.days_between(warned_on, visit.date), 0) + days_left
+  days_left >= 0
+    and period >= @policy.grace_days
+    and (period == @policy.grace_days
+      or @has_promised(visit.member, visit.device, warned_on, period))
+}
+
+// What an answer does to the promises. It takes none back, and only a `verify` answer adds one: the
+// present grace period, for that viewer on that device.
+spec fn Household.has_promises_after(
+  self,
+  before: Household,
+  visit: Visit,
+  answer: Answer,
+) -> Bool {
+  every person: MemberId, device: DeviceId, date: Date, days: Int {
+    @has_promised(person, device, date, days)
+      == (before.has_promised(person, device, date, days)
+        or (answer is :verify(_)
+          and person == visit.member
+          and device == visit.device
+          and @warnings.get(@addressee(person, device)) is some(warned_on)
+          and time.days_between(warned_on, date) + days <= @policy.grace_days))
+  }
+}

@@ -59,6 +59,10 @@ pub HouseholdV1 is Json
 // Each warning told of the whole grace period. A non-member's doesn't say on which devices, so its
 // promise has no device either, and covers them all.
 fn HouseholdV1.upgraded(take self) -> Household {
+  claim every addressee, warned_on in @warnings {
+    result.promises.get(addressee) == Promise { warned_on, grace_days: @policy.grace_days }
+  }
+
   var promises = Map<Addressee, Promise>()
   for addressee, warned_on in @warnings {
     promises[addressee] = Promise { warned_on, grace_days: @policy.grace_days }

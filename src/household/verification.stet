@@ -54,7 +54,7 @@ pub fn Household.record_verification(edit self, verification: Verification) fail
   // Verifying is open for the whole grace period to anyone who has ever joined, while they have a
   // verified day for it.
   spec is_in_grace = (old self).warned_on(person, verification.device) is some(date)
-    and time.days_between(date, day) <= (old @policy).grace_days
+    and (old self).is_in_grace(person, verification.device, date, day)
   spec is_new_day = not (old self).has_used_day(person, day)
   spec is_over_limit = (old @policy).verified_days_per_year is some(limit)
     and is_new_day

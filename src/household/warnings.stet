@@ -89,9 +89,15 @@ fn Household.forget_warnings(edit self, person: MemberId) {
   @warnings.retain((addressee, _) => addressee.person != person)
 }
 
+pub spec fn Household.differs_only_in_policy(self, before: Household) -> Bool {
+  identical(self, Household { ..before, policy: @policy })
+}
+
 // Gives everyone a new grace period, which also counts from the warnings that already stand. A
 // shorter one takes back no day that a viewer has been told they have on a device.
 pub fn Household.set_grace_days(edit self, grace_days: Size) fails Rejection {
+  // Policy's own check on its limit never has to stop the program.
+  claim never panics
   claim fails == ((old @policy).verified_days_per_year is some(limit) and grace_days >= limit)
 
   // Nothing else changes: no tie, place, travel day, verified day, warning or promise.

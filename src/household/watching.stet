@@ -8,7 +8,7 @@ pub fn Household.watch(edit self, attempt: Visit) -> Answer {
   // A refusal needs a warning that stood before this attempt, and whose grace period has ended.
   claim if result is :refuse(refused) {
     (old self).warned_on(visit.member, visit.device) == refused.warned_on
-      and time.days_between(refused.warned_on, visit.date) > @policy.grace_days
+      and not (old self).is_in_grace(visit.member, visit.device, refused.warned_on, visit.date)
   }
 
   // A warning is recorded only as it's given, to this viewer, with the whole grace period ahead. A
@@ -17,20 +17,22 @@ pub fn Household.watch(edit self, attempt: Visit) -> Answer {
     if @warned_on(person, device) is some(date) {
       (old self).warned_on(person, device) == date
         or (result is :verify(warned)
-          and warned.grace_days_left == @policy.grace_days
+          and warned.grace_days_left >= @policy.grace_days
           and person == visit.member
           and (device == visit.device or not @is_member(person))
           and date == @latest_date)
     }
   }
 
-  // The days left that an answer gives are all within the grace period.
+  // The days left that an answer gives are the rest of the grace period, or were promised earlier.
+  // Either way, they're promised from now on.
   claim if result is :verify(warned) {
-    0 <= warned.grace_days_left <= @policy.grace_days
-      and if @warned_on(visit.member, visit.device) is some(date) {
-        time.days_between(date, visit.date) + warned.grace_days_left <= @policy.grace_days
-      }
+    @warned_on(visit.member, visit.device) is some(date)
+      and (old self).allows_days(visit, date, warned.grace_days_left)
+      and @has_promised(visit.member, visit.device, visit.date, warned.grace_days_left)
   }
+
+  claim @has_promises_after(old self, visit, result)
 
   claim @has_reached(visit.date)
   claim @adds_nothing_after(old self, visit.date)
@@ -94,7 +96,7 @@ pub fn Household.watch(edit self, attempt: Visit) -> Answer {
   // Verifying is no use once the grace period has ended, and it's all that lets in a former member.
   claim if basis is not none and not @is_member(visit.member) { basis == :verified }
   claim if (old self).warned_on(visit.member, visit.device) is some(date)
-      and time.days_between(date, visit.date) > @policy.grace_days {
+      and not (old self).is_in_grace(visit.member, visit.device, date, visit.date) {
     result is not :verify(_) and basis != :verified
   }
 
@@ -138,7 +140,9 @@ pub fn Household.watch(edit self, attempt: Visit) -> Answer {
 fn Household.challenge(edit self, visit: Visit) -> Answer {
   proved require not @is_member(visit.member) or visit.network != @home
 
-  claim identical(self, Household { ..old self, warnings: @warnings })
+  claim identical(self, Household { ..old self, warnings: @warnings, promises: @promises })
+  claim @has_promises_after(old self, visit, result)
+  claim @adds_nothing_after(old self, visit.date)
   claim every addressee: Addressee {
     addressee == @addressee(visit.member, visit.device)
       or @warnings.get(addressee) == (old @warnings).get(addressee)
@@ -161,21 +165,22 @@ fn Household.challenge(edit self, visit: Visit) -> Answer {
 
   claim if result is :verify(warned) {
     warned.verified_days_left == @verified_days_left(visit.member, visit.date)
+      and @has_promised(visit.member, visit.device, visit.date, warned.grace_days_left)
   }
 
   claim if (old self).warned_on(visit.member, visit.device) is some(date) {
     identical(@warnings, old @warnings) and match result {
-      :refuse(refused) =>
-        refused.warned_on == date and time.days_between(date, visit.date) > @policy.grace_days
-      :verify(warned) => 0 <= warned.grace_days_left <= @policy.grace_days
-        and time.days_between(date, visit.date) + warned.grace_days_left <= @policy.grace_days
-        and not @has_verified(visit)
-      :allow(_) =>
-        @has_verified(visit) and time.days_between(date, visit.date) <= @policy.grace_days
+      :refuse(refused) => refused.warned_on == date
+        and not (old self).is_in_grace(visit.member, visit.device, date, visit.date)
+      :verify(warned) =>
+        (old self).allows_days(visit, date, warned.grace_days_left) and not @has_verified(visit)
+      :allow(_) => @has_verified(visit)
+        and (old self).is_in_grace(visit.member, visit.device, date, visit.date)
     }
   } else {
     result is :verify(warned)
-      and warned.grace_days_left == @policy.grace_days
+      and warned.grace_days_left >= @policy.grace_days
+      and (old self).allows_days(visit, (old self).date_reached(visit.date), warned.grace_days_left)
       and @warnings.get(@addressee(visit.member, visit.device))
         == (old self).date_reached(visit.date)
   }
