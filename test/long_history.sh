@@ -67,3 +67,22 @@ awk 'BEGIN {
 [ "$(grep -c '"tied":false' out)" -eq $((50 * 12 * 35)) ]
 [ "$(grep -c '"verify"' out)" -eq $((50 * 12 * 35)) ]
 [ "$(grep -c '"done"' out)" -eq $((50 * 12)) ]
+
+# The same years with a grace period that's 20 days on the first of each month, and is cut to 2 at
+# once. Of the month's forty new devices, half are warned before the cut and half after it.
+awk 'BEGIN {
+  for (year = 2000; year < 2050; year++)
+    for (month = 1; month <= 12; month++)
+      for (day = 1; day <= 28; day++)
+        for (device = 0; device < 40; device++) {
+          if (day == 1 && device % 20 == 0)
+            print "{\"event\":\"set_grace_days\",\"grace_days\":" (device == 0 ? 20 : 2) "}"
+          print "{\"event\":\"watch\",\"date\":\"" sprintf("%d-%02d-%02d", year, month, day) "\"," \
+            "\"member\":\"ann\",\"device\":\"" year " " month " " device "\",\"network\":\"inn\"}"
+        }
+}' > events
+
+"$PROGRAM" household.json events > out
+
+[ "$(grep -c '"verify"' out)" -eq $((50 * 12 * 20 * (21 + 3))) ]
+[ "$(grep -c '"refuse"' out)" -eq $((50 * 12 * 20 * (7 + 25))) ]
