@@ -13,8 +13,8 @@ The first line that applies gives the answer. The first three are only for curre
 | is on a device that checked in at a home in the last `tie_days` | `allow` |
 | has spent this date already, or has a pass for it and a travel day left | `allow`, for one travel day a date |
 | hasn't been warned | `verify`. This is the warning, and the service has to show it |
-| was warned at most `grace_days` ago | `verify`, or `allow` once they've verified on that device and date |
-| was warned before that | `refuse` |
+| was warned at most `grace_days` ago, or is within days that they were told of | `verify`, or `allow` once they've verified on that device and date |
+| is past both | `refuse` |
 
 A late event is judged by its own date, but by the present members, homes and ties. A warning that
 it gives is dated by the latest event that the household has had.
@@ -24,6 +24,20 @@ uses one verified day for each date on which they verify, and each `verify` answ
 `verified_days_left`: the limit, less the other dates that they've used in that calendar year, or 0
 for someone who never joined. At 0, verifying is rejected as `no_verified_days`, but the answer
 stays `verify` until the grace period ends, and its remedy still works.
+
+## Changing the grace period
+`set_grace_days` gives one household a new `grace_days`, for members and non-members alike. It
+counts from the dates of the warnings that already stand, and changes nothing else. If the policy
+has `verified_days_per_year`, a number that isn't less than that is rejected as `grace_too_long`.
+- A longer period helps at once, even someone who has already been refused.
+- A shorter one applies at once too, but **takes back no day that a viewer has been told they have
+  on a device**. If Ann was told on 1 March that her phone had 7 days left, and the period is then
+  cut to 2, she can still verify on it through 8 March, and its answers count down to that date. Her
+  other devices get 2 days.
+
+A household that was saved by an earlier release has only its warnings to show what was told. Those
+keep their whole period, on every device for a non-member. But a shorter period can cut into the
+days of a warning that was cleared before that save, unless the household is rebuilt from its log.
 
 ## Releasing and limiting devices
 `release_device` unties a device, such as one that has been sold, until it's tied again at a home.
@@ -50,8 +64,8 @@ Releases and places have two limits:
 - An event without `today` is believed, even when it takes over a place. So a new device at home
   whose clock is far ahead can release one whose tie is really still running.
 
-A household keeps the policy that it was created with. To give it a new limit, on devices or on
-verified days, replay its log under the new policy.
+Apart from its grace period, a household keeps the policy that it was created with. To give it a new
+limit, on devices or on verified days, replay its log under the new policy.
 
 ## Give today's date
 Devices have bad clocks, so **a service should give `today` with every event**. It's the service's
@@ -93,6 +107,7 @@ is saved between runs.
 | `issue_pass` | `member`, `from`, `through` |
 | `request_second_home`, `approve_second_home`, `drop_second_home` | `member`, `network` |
 | `declare_move` | `date`, `network` |
+| `set_grace_days` | `grace_days` (a whole number from 0 up) |
 
 A change that breaks a rule prints `{"result":"rejected","reason":…}`, and the run goes on. Malformed
 input stops it with exit code 1, and a wrong argument or an unreadable file with 2.
@@ -118,7 +133,8 @@ there, where DIR is this project's src folder.
 It has no clock and does no I/O. Save a `Household` as JSON, or rebuild it from its log with
 `events.replay`. `check_in` returns whether the member is at a home, so under a limit, ask `is_tied`
 whether the device got a place. The service signs people in, and decides who may make each change,
-such as releasing a device.
+such as releasing a device or calling `set_grace_days`. A type of the service's own that saves a
+`Household` inside it needs `is_saved = true`, so that an old one is upgraded as it's read.
 
 ## What's proved
 These hold of the library, for any history of events and whatever order its dates come in. An
@@ -127,14 +143,19 @@ event's date here is the one that it counts as.
   its passes. So whatever dates the devices gave, no device is tied more than `tie_days` after it,
   no move has to wait more than `days_between_moves` after it, and a new warning on that day is
   dated that day.
-- Nobody is refused unless an earlier `verify` answer gave them the whole grace period, and that
-  warning hasn't been cleared since. For a member, it was about the same device. The refusal is
-  dated more than `grace_days` after the warning, and after every watch, check-in and accepted
-  change that came before it.
+- Nobody is refused unless an earlier `verify` answer gave them at least the whole grace period of
+  that time, and that warning hasn't been cleared since. For a member, it was about the same device.
+  The refusal is dated more than the present `grace_days` after the warning, and after every watch,
+  check-in and accepted change that came before it.
 - Someone who's told that they have some days left isn't refused on that device within those days,
-  counted from that attempt's date.
-- Once a warning's grace period has ended, verifying no longer helps, and the answer is `refuse`
-  unless a home, a tie or a travel day applies.
+  counted from that attempt's date, however the grace period changes.
+- Once a warning's grace period has ended, and any days that the viewer was told of on that device,
+  verifying no longer helps, and the answer is `refuse` unless a home, a tie or a travel day
+  applies. A `verify` answer gives all the rest of the period, and more only if they were told of it
+  before. If an attempt is dated before its warning, the days told of count from the warning.
+- A change of grace period is accepted just if it's less than any `verified_days_per_year`, so that
+  limit is always the larger. It's then in force until the next. It changes no tie, place, travel
+  day, verified day or warning, and nothing else in the policy.
 - A member spends at most one travel day on a date, however many devices they use. They spend it
   only by watching under a pass that was issued to them for that date, and never spend more than
   the year's allowance. A member's pass is accepted just if its length is within the policy's, is
@@ -177,15 +198,15 @@ A saved one is trusted to be what was saved, apart from the checks below.
 A plain model in src/model.tests works out every outcome of generated histories by itself, which
 reach every basis, reason, remedy and rejection. That and the examples are all that check:
 - That each step named is the simplest, in NOTES.md's order, and which reason a member is given.
-- That a warning isn't dated later than it should be or cleared too soon, and that the days left
-  aren't too few.
+- That a warning isn't dated later than it should be or cleared too soon, and that an answer's days
+  left include all of those that were kept from a longer period.
 - That `events.apply` hands an invitation, a move, a verification or a listing to the right call.
 - Which rejection is named, and when a removal or the withdrawal of a request is accepted.
 - The order of `list_devices`, that its `places` leaves none out, and a check-in's `"tied":false`.
 - Which device gives up its place among equals, and that only one does.
 
-Saving a household, dating the warnings of one that was saved, adding the library to another
-project, and the command's input and output have tests of their own.
+Saving a household, reading an earlier release's, dating the warnings of one that was saved, adding
+the library to another project, and the command's input and output have tests of their own.
 
 ## What's checked as it runs
 Ids, dates and the policy are checked as they're read. So is a saved household: that it has its
