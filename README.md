@@ -138,61 +138,80 @@ such as releasing a device or calling `set_grace_days`. A type of the service's 
 
 ## What's proved
 These hold of the library, for any history of events and whatever order its dates come in. An
-event's date here is the one that it counts as.
-- If every event has given `today`, the household holds no date after the latest `today`, apart from
-  its passes. So whatever dates the devices gave, no device is tied more than `tie_days` after it,
-  no move has to wait more than `days_between_moves` after it, and a new warning on that day is
-  dated that day.
-- Nobody is refused unless an earlier `verify` answer gave them at least the whole grace period of
-  that time, and that warning hasn't been cleared since. For a member, it was about the same device.
-  The refusal is dated more than the present `grace_days` after the warning, and after every watch,
-  check-in and accepted change that came before it.
+event's date here is the one that it counts as (see "Give today's date").
+
+**Warnings and grace**
+- Nobody is refused without a warning that still stands: an earlier `verify` answer that gave them
+  at least the whole grace period of that time. For a member, it was about the same device.
+- A refusal is dated more than the present `grace_days` after its warning. A warning is never dated
+  before a watch, check-in or accepted change that arrived ahead of it.
 - Someone who's told that they have some days left isn't refused on that device within those days,
-  counted from that attempt's date, however the grace period changes.
-- Once a warning's grace period has ended, and any days that the viewer was told of on that device,
-  verifying no longer helps, and the answer is `refuse` unless a home, a tie or a travel day
-  applies. A `verify` answer gives all the rest of the period, and more only if they were told of it
-  before. If an attempt is dated before its warning, the days told of count from the warning.
+  however the grace period changes.
+- A `verify` answer gives all the days that are left of the period, and more only if the viewer was
+  told of them before. For an attempt that's dated before its warning, they count from the warning.
+- Once the period and any days told of are over, verifying no longer helps. While the warning
+  stands, the answer is `refuse` unless a home, a tie or a travel day applies.
 - A change of grace period is accepted just if it's less than any `verified_days_per_year`, so that
   limit is always the larger. It's then in force until the next. It changes no tie, place, travel
   day, verified day or warning, and nothing else in the policy.
-- A member spends at most one travel day on a date, however many devices they use. They spend it
-  only by watching under a pass that was issued to them for that date, and never spend more than
-  the year's allowance. A member's pass is accepted just if its length is within the policy's, is
-  never taken away, and lets them watch while they have a day to pay with.
-- A member is always allowed at the main home and at their approved second home, and that spends
-  nobody's travel days. A second home counts from its approval until it's replaced or dropped or
-  the child leaves, and at no other time.
-- A device is tied only when a member checks in or watches on it at one of their homes. It then
-  counts as tied on every date up to `tie_days` after that one, including all earlier dates, until
-  it's released. `tied_devices` lists just those that are tied.
-- A release by name is accepted just if the device has been tied and not released since. However a
-  device is released, it doesn't play as tied until it has been home again, no cleared warning comes
-  back, and the release changes none that stands.
-- Under a limit, every tied device holds one current member's place, and nobody has more than
-  `devices_per_member`. A visit at a home leaves its device untied just if it holds no place and the
-  member's are all taken by devices that are tied on that date. It clears the same warnings anyway.
-- No device loses a tie that's still running on an event's date, unless it's released by name or the
-  member whose place it holds is removed. Otherwise it loses its place only to a new device of that
-  member's, when they have no free place and none of theirs checked in before it.
-- The steps that an answer names are accepted, and the same attempt is then allowed, if they're
-  taken on its date with nothing in between. If the first is `release_device`, any device in the
-  member's places will do.
-- Someone who's asked to verify can do so for that date, and then watch, just if they're told that
-  they have a verified day left. With no limit, that's anyone who has ever joined. It counts only
-  for the same viewer, device and date.
-- Nobody has verifications accepted on more dates in a calendar year than `verified_days_per_year`,
-  whatever else happens in between. Only their first accepted verification on a date uses a day.
-- Nobody who has never joined is allowed. After the owner, the only way to join is to accept an
-  invitation that was sent and hasn't expired, and the only way out is to be removed. Until it's
-  used or withdrawn, an invitation can be accepted on any of its days, if there's a place.
-- A household keeps its owner and its limit on members, and only a child has a second home. Only a
-  move changes the main home or makes it the same as a second home, and one too soon after the last
-  is rejected. A rejected change does nothing.
 
-The proofs stop at the dates that the library is given. They can't show that a warning was seen, or
-that a date was the real one. Where they speak of earlier events, they start from a new household.
-A saved one is trusted to be what was saved, apart from the checks below.
+**Getting back in**
+- If the steps that an answer names are taken next, and dated that day, they're accepted and the
+  same attempt is then allowed. This assumes that the family sends the invitation, and that the
+  service issues the pass or approves the second home. `get_own_plan` means a new household. For
+  `release_device`, any device in the member's places will do.
+- Someone who's asked to verify can do so straight away, and then watch, just if they're told that
+  they have a verified day left. With no limit, anyone who has ever joined can. A verification
+  counts only for the same viewer, device and date.
+- Nobody has verifications accepted on more dates in a calendar year than `verified_days_per_year`.
+  Only their first accepted verification on a date uses a day.
+
+**Homes and travel**
+- A member is always allowed at the main home and at their approved second home, and that spends
+  nobody's travel days.
+- Only a child has a second home. It counts from its approval until it's replaced or dropped or the
+  child leaves, and at no other time.
+- Only a move changes the main home or makes it the same as a second home. One that's dated too soon
+  after the last is rejected.
+- A member spends at most one travel day on a date, however many devices they use. They spend it
+  only by watching under their own pass for that date, and never spend more than a year's allowance.
+- A member's pass is accepted just if its length is within the policy's. It's never taken away, and
+  lets them watch while they have a travel day to pay with.
+
+**Devices**
+- A device is tied only when a member checks in or watches on it at one of their homes. Until it's
+  released, it then counts as tied through `tie_days` after that date, and on all earlier dates.
+  `tied_devices` lists just those that are tied.
+- A release by name is accepted just if the device has been tied and not released since.
+- A released device doesn't play as tied until another check-in or watch at a home arrives, which
+  may be dated before the release. A release brings back no warning, and changes none that stands.
+- Under a limit, every tied device holds one current member's place, and nobody has more than
+  `devices_per_member`. A visit at a home leaves a device untied just if it holds no place, and all
+  of the member's are held by devices that are tied on that date. The visit still clears warnings.
+- No device loses a tie that's still running on an event's date, unless it's released by name or the
+  member whose place it holds is removed.
+- A device whose tie has run out can also lose its place to one that the same member brings home.
+  That happens only if they have no free place, and no device in their places checked in longer ago.
+
+**Members**
+- Nobody who has never joined is allowed.
+- After the owner, the only way to join is to accept an invitation that hasn't expired by the
+  acceptance's date. Until it's used or withdrawn, an invitation can be accepted on any of its days,
+  if the household isn't full. The only way out is to be removed.
+- A household keeps its owner and its limit on members. A rejected change does nothing.
+
+**Wrong clocks**
+- If every event has given `today`, the household holds no date after the latest `today`, apart from
+  its passes. So no device is tied more than `tie_days` after that day, no move has to wait more
+  than `days_between_moves` after it, and a warning that's given on that day is dated that day.
+
+**Where the proofs stop**
+- They can't show that a warning was seen, or that a date was the real one. Even with `today`, an
+  early date can get around an invitation's expiry or the wait between moves, and a check-in from a
+  slow clock may not restore access.
+- They follow one household from its creation. They don't cover days that were told of before an
+  earlier release saved it, or before its log was replayed under another policy.
+- A saved household is trusted to be what was saved, apart from the checks below.
 
 ## What's only tested
 A plain model in src/model.tests works out every outcome of generated histories by itself, which
@@ -200,7 +219,8 @@ reach every basis, reason, remedy and rejection. That and the examples are all t
 - That each step named is the simplest, in NOTES.md's order, and which reason a member is given.
 - That a warning isn't dated later than it should be or cleared too soon, and that an answer's days
   left include all of those that were kept from a longer period.
-- That `events.apply` hands an invitation, a move, a verification or a listing to the right call.
+- That `events.apply`, which `replay` and the command use, hands each event to the right call and
+  returns its answer. Many of the rules above are proved only of `Household`'s own methods.
 - Which rejection is named, and when a removal or the withdrawal of a request is accepted.
 - The order of `list_devices`, that its `places` leaves none out, and a check-in's `"tied":false`.
 - Which device gives up its place among equals, and that only one does.
