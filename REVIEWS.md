@@ -58,3 +58,66 @@ README.md or NOTES.md names each of these gaps, or the rule behind it. I saw eac
    watches. It goes back to 7, and she's refused that same day, having used a verified day.
 
 The two limits on releases that the last ticket settled behave as README.md says.
+
+## 2027-01-08, again, at 49d54fa
+One new bug, in giving a household a new limit. The code hasn't changed since the review above, so
+its bug is still open. The inputs again use demo/household.json, and dates are in 2027.
+
+### What I tried
+- Replaying a log under a limit on devices, and with a wrong date mended, as README.md says to.
+- Following a remedy, and then carrying on with what the family was doing before.
+- 1,000 random histories of over 200 events, with `today` and with policies of zeros and ones. No
+  answer changed when I sent each event twice in a row, put a stranger with a bad clock between
+  events, or added a limit on devices that nobody reached. Shifting them four years changed only
+  the dates.
+- A pass over New Year, a leap day, and a move into a child's second home and out again.
+- From another project: each way of reading a save, a save with its keys sorted, and a rollback.
+  Sorting changes which device gives up its place among equals. The previous release refuses this
+  one's save with an error.
+- 403,000 events with 200,000 device ids took 7 seconds. Their 35 MB save read back the same in 1.
+- Other spellings of dates, escaped names, half surrogates, a 70 MB line, and wrong arguments.
+
+### Bug: giving a household a limit on devices can refuse someone who was never warned
+The household has run with no limit, and this is its log. All three answers were `allow`.
+
+    {"event":"watch","date":"2027-03-01","member":"ann","device":"tv","network":"elm"}
+    {"event":"watch","date":"2027-03-01","member":"ann","device":"phone","network":"elm"}
+    {"event":"watch","date":"2027-03-02","member":"ann","device":"phone","network":"inn"}
+
+On 10 March the service gives it `"devices_per_member": 1` in the only way that README.md offers,
+by replaying that log under the new policy. Ann then tries her phone:
+
+    {"event":"watch","date":"2027-03-10","member":"ann","device":"phone","network":"inn"}
+
+- **Right answer:** anything but `refuse`, such as `verify` with 7 days left. She has never been
+  warned, and SPEC.md says "No device is refused before its member has been warned and the grace
+  period has ended". So does rule 1 in NOTES.md.
+- **The program:** refuses her with `"warned_on":"2027-03-02"`, and rejects her verification as
+  `grace_has_ended`. On 2 March she was told `allow`. Only the replay says `verify` for that day,
+  eight days too late to show it. Giving `today` with every event makes no difference.
+- Mending a date by a replay does the same. Check the phone in at `elm` on 2072-01-01 with no
+  `today`, watch at `inn` on 2 March, and mend the year to 2027. She's refused on 10 March.
+
+This isn't question 4 above, where days that were told of are lost. Here nobody was told anything.
+README.md says that the proofs follow one household from its creation, but not that this can happen.
+
+### More for the owner to decide
+I saw each, worst first. In 9 and 11, `travel_days_per_year` is 0, for an allowance that's used up.
+
+9. **Should someone on a long trip be told to declare a move?** Ann is home on 1 January. At a hotel
+   on 1 February her remedy is `declare_move`, and she follows it. Back at `elm`, her TV is warned
+   on 3 February and refused on 11 February, with `check_in_at_home`, which now means the hotel. She
+   can't move back until 2 May. Nothing undoes a move.
+10. **Should an early date revive an invitation?** Zed is invited on 1 January, for 14 days. With
+    `today` 2030-01-01, his acceptance is rejected as expired, but dated 1970-01-01 it makes him a
+    member. In the same way, Bo joins on 1 March and is removed, and rejoins when his old `invite`
+    and `accept_invitation` are delivered again with `today` 20 March.
+11. **Should a remedy discard a waiting request for a second home?** Kit's request for `oak` is
+    waiting. At a hotel, Kit is told `request_second_home`, and does. Approving `oak` is then
+    rejected as `not_requested`. Neither README.md nor NOTES.md says that one replaces the other.
+12. **Should a replay charge for days that were free?** Add to the bug's log a pass for 2 to 15
+    March, and watches on the phone on both of those dates. They were free, as `tied_device`, and
+    she had 30 travel days. After the replay she has 28.
+13. **Does rule 8 hold for moves?** It says that with `today`, no wrong date blocks a move. After a
+    move on 1 January, one dated 1970-01-01 with `today` 2029-01-01 is rejected as
+    `moved_too_recently`. README.md allows that, so the two disagree.
