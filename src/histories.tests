@@ -330,6 +330,38 @@ test "given today's date, wrong clocks change no outcome and leave no trace" (
   }
 }
 
+// Rebuilds a household from an altered log, as README.md says to.
+fn rebuilt(policy: Policy, log: [Event]) -> Household {
+  var plan = family(policy)
+  _ = events.replay(edit plan, log)
+  plan
+}
+
+// The policy and the log may have been altered in any way, so no replayed answer counts as shown.
+test "after a rebuild, nobody is refused until they're warned again and those days have passed" (
+  limits: Limits,
+  steps: [Step; 40],
+) {
+  history = history_of(steps)
+  var plan = rebuilt(limits.policy(), history[..60])
+  live = history[60..]
+  outcomes = events.replay(edit plan, live)
+  expect_promises_kept(live, outcomes)
+
+  var warned = List<Visit>()
+  for at, event in live {
+    (:watch(attempt), :answered(answer)) = (event, outcomes[at]) else continue
+    match answer {
+      :allow(_) => {}
+      :verify(_) => warned.push(attempt)
+      :refuse(refused) => expect warned.any(
+        shown => shown.member == attempt.member
+          and (shown.device == attempt.device or refused.reason == :not_a_member)
+      )
+    }
+  }
+}
+
 test "a saved household reads back the same" (limits: Limits, steps: [Step; 40]) {
   var plan = family(limits.policy())
   _ = events.replay(edit plan, history_of(steps))
