@@ -31,6 +31,8 @@ Each has the answer that the program gives today.
 13. After a device is released, it doesn't play as tied until it has been home again.
 14. Changing the grace period never changes a tie, a place, or anyone's travel or verified days.
 15. A household's limit on verified days, if it has one, is always more than its grace period.
+16. After warnings are reset, nobody is refused until they've been warned again and that grace period
+    has ended.
 
 ## Other rules
 - Given `today`, a watch or a verification counts as dated then. A check-in, invitation, acceptance
@@ -65,6 +67,8 @@ Each has the answer that the program gives today.
   day, unless a tie from that check-in would have ended, or that day fell, before the warning's
   date. It never just expires.
 - Joining or leaving clears all of a person's warnings. Withdrawing an invitation clears none.
+- `reset_warnings` is always accepted, and its `today` is ignored. Until the next warning there's
+  nothing to verify.
 - A check-in away from home warns nobody and spends nothing.
 - A device with a new id gets a new grace period, so the service's ids have to be stable.
 - A removed member is warned anew at their next attempt, however much later that is, and may verify

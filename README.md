@@ -65,7 +65,7 @@ Releases and places have two limits:
   whose clock is far ahead can release one whose tie is really still running.
 
 Apart from its grace period, a household keeps the policy that it was created with. To give it a new
-limit, on devices or on verified days, replay its log under the new policy.
+limit, on devices or on verified days, replay its log under the new policy (see "Replaying a log").
 
 ## Give today's date
 Devices have bad clocks, so **a service should give `today` with every event**. It's the service's
@@ -82,6 +82,16 @@ An event without `today` is believed, and so is a wrong `today`. One such date t
 off the household's new refusals until then, and can keep a device tied, take another's place, block
 a move or get that attempt refused. One that's behind can backdate a warning. Dates already recorded
 stay, so to mend a household, replay its log with the right ones.
+
+## Replaying a log
+**Whenever a policy or an event was altered, end the log with `reset_warnings`.** A replay can't know
+what was shown, so a watch that was allowed at the time can become a warning that nobody saw. The
+event clears every standing warning, members' and non-members', so nobody is refused until they've
+been warned again and that grace period has ended. Keep it in the log for later replays.
+
+It changes nothing else, so days already told of stay. But such a replay can still change travel days
+and days told of, since it counts both by its own answers: a watch that was free may now spend a
+travel day, and a longer grace period that someone was told of may now be rejected.
 
 ## The command
     stet build
@@ -108,6 +118,7 @@ is saved between runs.
 | `request_second_home`, `approve_second_home`, `drop_second_home` | `member`, `network` |
 | `declare_move` | `date`, `network` |
 | `set_grace_days` | `grace_days` (a whole number from 0 up) |
+| `reset_warnings` | none |
 
 A change that breaks a rule prints `{"result":"rejected","reason":…}`, and the run goes on. Malformed
 input stops it with exit code 1, and a wrong argument or an unreadable file with 2.
@@ -133,8 +144,9 @@ there, where DIR is this project's src folder.
 It has no clock and does no I/O. Save a `Household` as JSON, or rebuild it from its log with
 `events.replay`. `check_in` returns whether the member is at a home, so under a limit, ask `is_tied`
 whether the device got a place. The service signs people in, and decides who may make each change,
-such as releasing a device or calling `set_grace_days`. A type of the service's own that saves a
-`Household` inside it needs `is_saved = true`, so that an old one is upgraded as it's read.
+such as releasing a device or calling `set_grace_days` or `reset_warnings`. A type of the service's
+own that saves a `Household` inside it needs `is_saved = true`, so that an old one is upgraded as
+it's read.
 
 ## What's proved
 These hold of the library, for any history of events and whatever order its dates come in. An
@@ -143,6 +155,8 @@ event's date here is the one that it counts as (see "Give today's date").
 **Warnings and grace**
 - Nobody is refused without a warning that still stands: an earlier `verify` answer that gave them
   at least the whole grace period of that time. For a member, it was about the same device.
+- `reset_warnings` leaves no warning standing, and changes nothing else. So any later refusal needs a
+  warning that was given since.
 - A refusal is dated more than the present `grace_days` after its warning. A warning is never dated
   before a watch, check-in or accepted change that arrived ahead of it.
 - Someone who's told that they have some days left isn't refused on that device within those days,

@@ -34,6 +34,7 @@ pub type Event =
   | declare_move(Move)
   | record_verification(Verification)
   | set_grace_days(GracePeriod)
+  | reset_warnings(Everyone)
 
 pub Event is Json { tag = :member("event") }
 
@@ -48,6 +49,7 @@ pub data IssuePass { member: MemberId, from: Date, through: Date, today: Date? =
 pub data SecondHome { member: MemberId, network: Network, today: Date? = none }
 pub data Move { date: Date, network: Network, today: Date? = none }
 pub data GracePeriod { grace_days: Size, today: Date? = none }
+pub data Everyone { today: Date? = none }
 
 pub type Outcome =
   | answered(Answer)
@@ -90,6 +92,7 @@ pub fn apply(edit plan: Household, event: Event) -> Outcome {
     :declare_move(move) => plan.declare_move(move.network, move.date, move.today)
     :record_verification(verification) => plan.record_verification(verification)
     :set_grace_days(period) => plan.set_grace_days(period.grace_days)
+    :reset_warnings(_) => plan.reset_warnings()
   } catch rejection {
     return :rejected(rejection)
   }
@@ -97,7 +100,8 @@ pub fn apply(edit plan: Household, event: Event) -> Outcome {
   :done
 }
 
-// Applies each event in turn. Given a new household and its log, this rebuilds it.
+// Applies each event in turn. Given a new household and its log, this rebuilds it. If the policy or
+// an event has been altered, end the log with `reset_warnings`.
 pub fn replay(edit plan: Household, history: [Event]) -> List<Outcome> {
   spec starts_unwarned = (old plan).warnings.is_empty()
   spec starts_untied = (old plan).ties.is_empty()

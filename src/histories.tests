@@ -4,8 +4,8 @@ import random
 import time { Date }
 import ./answers { Basis, Reason, Refused, Remedy, Warned }
 import ./events {
-  Event, GracePeriod, Invite, IssuePass, MemberOnDate, Move, OnDate, OneDevice, OneMember, Outcome,
-  SecondHome,
+  Event, Everyone, GracePeriod, Invite, IssuePass, MemberOnDate, Move, OnDate, OneDevice, OneMember,
+  Outcome, SecondHome,
 }
 import ./fixtures { day, family, pass, remedy_in, usual_policy, visit }
 import ./household { Household, Role, Verification, Visit }
@@ -50,6 +50,7 @@ type Action =
   | drop
   | move
   | set_grace(GraceDays)
+  | reset
 
 // How far a step's date is from the calendar's.
 table Timing | offset: Int {
@@ -114,6 +115,7 @@ fn history_of(steps: [Step]) -> List<Event> {
         :drop => :drop_second_home(SecondHome { member, network, today })
         :move => :declare_move(Move { date, network, today })
         :set_grace(grace_days) => :set_grace_days(GracePeriod { grace_days, today })
+        :reset => :reset_warnings(Everyone { today })
       })
     }
   }
@@ -184,6 +186,7 @@ fn random_step(edit rng: random.Rng) -> Step {
     :drop,
     :move,
     :set_grace(rng.below(7)),
+    :reset,
   ]
   actions = changes + List.filled(6, Action.watch) + List.filled(3, Action.watch_away)
   services: List<Timing?> = [none, :on_time]
@@ -334,6 +337,7 @@ test "given today's date, wrong clocks change no outcome and leave no trace" (
 fn rebuilt(policy: Policy, log: [Event]) -> Household {
   var plan = family(policy)
   _ = events.replay(edit plan, log)
+  expect events.apply(edit plan, :reset_warnings(Everyone {})) == :done
   plan
 }
 

@@ -4,8 +4,8 @@
 import time { Date }
 import ./answers { Allowed, Answer, Basis, Reason, Refused, Remedy, Warned }
 import ./events {
-  Event, GracePeriod, Invite, IssuePass, MemberOnDate, Move, OnDate, OneDevice, OneMember, Outcome,
-  SecondHome,
+  Event, Everyone, GracePeriod, Invite, IssuePass, MemberOnDate, Move, OnDate, OneDevice, OneMember,
+  Outcome, SecondHome,
 }
 import ./fixtures { day }
 import ./household { Place, Verification, Visit }
@@ -63,6 +63,7 @@ pub fn as_counted(event: Event) -> Event {
     :approve_second_home(home) => :approve_second_home(SecondHome { ..home, today: none })
     :drop_second_home(home) => :drop_second_home(SecondHome { ..home, today: none })
     :set_grace_days(period) => :set_grace_days(GracePeriod { ..period, today: none })
+    :reset_warnings(_) => :reset_warnings(Everyone {})
   }
 }
 
@@ -82,6 +83,10 @@ pub fn Model.apply(edit self, event: Event) -> Outcome {
     :declare_move(move) => @move(move)
     :record_verification(passed) => @verify(passed)
     :set_grace_days(period) => @set_grace(period.grace_days)
+    :reset_warnings(_) => {
+      @member_warnings = []
+      @outsider_warnings = []
+    }
   } catch rejection {
     return :rejected(rejection)
   }

@@ -44,6 +44,10 @@ fn main() {
   plan.set_grace_days(14)
   Console.print("{json.decode_saved<Household>(json.encode(plan)).policy.grace_days}")
 
+  _ = plan.watch(Visit { date, member: owner, device: "tv", network: "inn" })
+  plan.reset_warnings()
+  Console.print("{plan.warned_on(owner, "tv") is none}")
+
   outcome = events.apply(edit plan, :remove_member(OneMember { member: owner }))
   Console.print("{outcome == :rejected(Rejection.owner_cannot_leave)}")
 }
@@ -55,5 +59,6 @@ diff - out <<'END'
 "2027-01-01"
 false []
 14
+true
 true
 END

@@ -18,6 +18,7 @@ spec fn is_handled_by(event: Event, day: Date) -> Bool {
     :declare_move(move) => move.today
     :record_verification(verification) => verification.today
     :set_grace_days(period) => period.today
+    :reset_warnings(reset) => reset.today
   }
 
   given is some(today) and today <= day

@@ -33,6 +33,8 @@ spec fn gives(event: Event, outcome: Outcome, warning: Warning, grace_days: Int)
 }
 
 spec fn clears(event: Event, outcome: Outcome, warning: Warning, policy: Policy) -> Bool {
+  if event is :reset_warnings(_) { return true }
+
   if not warning.is_member {
     return event is :accept_invitation(reply)
       and reply.member == warning.person

@@ -17,9 +17,10 @@ test "days that were told of outlast a shorter grace period, and verifying works
 test "days that were told of outlast their warning, however it's cleared" {
   var plan = family()
   expect plan.watch(visit(0, "kit", "tv", "inn")) is :verify(_)
-  match each(0..3) {
+  match each(0..4) {
     0 => plan.remove_member("kit")
-    1 => {
+    1 => plan.reset_warnings()
+    2 => {
       plan.issue_pass("kit", pass(1, 1))
       expect plan.watch(visit(1, "kit", "tv", "inn")) is :allow(_)
     }

@@ -89,6 +89,17 @@ fn Household.forget_warnings(edit self, person: MemberId) {
   @warnings.retain((addressee, _) => addressee.person != person)
 }
 
+// Clears every warning, so that everyone is owed a new one. Call it after replaying a log whose
+// policy or events were altered, since that can give warnings that nobody was shown.
+pub fn Household.reset_warnings(edit self) {
+  claim @warnings.is_empty()
+
+  // Nothing else changes, so days that were told of stay.
+  claim identical(self, Household { ..old self, warnings: @warnings })
+
+  @warnings = Map()
+}
+
 pub spec fn Household.differs_only_in_policy(self, before: Household) -> Bool {
   identical(self, Household { ..before, policy: @policy })
 }
