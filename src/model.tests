@@ -23,7 +23,7 @@ pub data Model {
   invitations: List<Invite> = [],
   requests: List<SecondHome> = [],
   second_homes: List<SecondHome> = [],
-  moves: List<Date> = [],
+  moves: List<(Date, Network)> = [],  // Each with the home that it left.
   main_home_dates: List<Date> = [],  // The last move, and each check-in there since.
   home_visits: List<Visit> = [],  // Those that tied a device which hasn't been released since.
   places: List<(MemberId, DeviceId)> = [],  // In the order that they were taken.
@@ -185,16 +185,26 @@ fn Model.drop(edit self, home: SecondHome) {
   @second_homes.retain(other => other != home)
 }
 
-fn Model.has_moved_lately(self, date: Date) -> Bool {
-  @moves.any(moved => is_within(@policy.days_between_moves - 1, moved, date))
+fn Model.count_recent_moves(self, date: Date) -> Int {
+  @moves.count(((moved, _)) => is_within(@policy.days_between_moves - 1, moved, date))
+}
+
+fn Model.has_moved_lately(self, date: Date) -> Bool { @count_recent_moves(date) > 0 }
+
+// A last move that came within the wait of another was itself a move back.
+fn Model.is_move_back(self, network: Network, date: Date) -> Bool {
+  (moved, left) = @moves.last() else return false
+  @has_moved_lately(date) and network == left and date >= moved and @count_recent_moves(moved) == 1
 }
 
 fn Model.move(edit self, move: Move) {
   if move.network == @home { fail Rejection.already_a_home }
-  if @has_moved_lately(move.date) { fail Rejection.moved_too_recently }
+  if @has_moved_lately(move.date) and not @is_move_back(move.network, move.date) {
+    fail Rejection.moved_too_recently
+  }
 
+  @moves.push((move.date, @home))
   @home = move.network
-  @moves.push(move.date)
   @dates.push(move.date)
   @main_home_dates = [move.date]
 }
@@ -358,6 +368,7 @@ fn Model.remedy(self, visit: Visit) -> Remedy {
       (:get_second_home_approved, @requests.has(SecondHome { member, network })),
       (:get_travel_pass, @days_left(visit) > 0),
       (:request_second_home, is_child and has_one_home),
+      (:declare_move, not is_child and @is_move_back(network, date)),
       (:declare_move, not is_child and is_home_unused and not @has_moved_lately(date)),
       (:release_device, @would_stay_untied(visit)),
       (:check_in_at_home, true),

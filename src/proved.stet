@@ -2,7 +2,8 @@
 // those about remedies and verifying too.
 import time { Date }
 import ./answers { Remedy }
-import ./household { Household, Pass, Role, Verification, Visit }
+import ./events { Move }
+import ./household { Household, Pass, Role, Verification, Visit, counted_date }
 import ./names { DeviceId, Network }
 import ./rejections { Rejection }
 
@@ -105,6 +106,37 @@ pub fn verifying_restores_access(take plan: Household, visit: Visit) -> Bool {
   }
 
   should_work and plan.watch(visit) is :allow(_)
+}
+
+// Within the wait after a move, the family can go back to the home that it left, and nowhere else.
+// After that, no move is accepted until a whole new wait is over.
+pub fn can_move_back_once(take plan: Household, away: Move, second: Move, third: Move) -> Bool {
+  claim result
+
+  wait = plan.policy.days_between_moves
+  former_home = plan.home
+  if plan.moved_on is some(last) and days_after(last, away) < wait { return true }
+  if not accepts(edit plan, away) { return away.network == former_home }
+
+  moved_on = counted_date(away.date, away.today)
+  if days_after(moved_on, second) >= wait { return true }
+
+  is_move_back = second.network == former_home and days_after(moved_on, second) >= 0
+  if not accepts(edit plan, second) { return not is_move_back }
+
+  moved_back_on = counted_date(second.date, second.today)
+  is_move_back
+    and accepts(edit plan, third)
+      == (third.network != former_home and days_after(moved_back_on, third) >= wait)
+}
+
+fn days_after(date: Date, move: Move) -> Int {
+  time.days_between(date, counted_date(move.date, move.today))
+}
+
+fn accepts(edit plan: Household, move: Move) -> Bool {
+  plan.declare_move(move.network, move.date, move.today) catch _ { return false }
+  true
 }
 
 // The rest are about a household that has no date after the service's, as `events.replay` claims.
