@@ -20,7 +20,7 @@ Each has the answer that the program gives today.
 6. If I do what an answer tells me to, I can watch again.
 7. If I'm told that I have some days left on a device, it isn't refused to me within them.
 8. When the service gives today's date, no device's wrong date puts off a refusal, shortens my grace
-   period, keeps a device tied too long or blocks a move.
+   period or keeps a device tied too long, and no date that's too far ahead blocks a later move.
 9. Nobody verifies on more dates in a year than the policy allows, however they leave, rejoin,
    travel or change devices.
 10. If I'm told that I have a verified day left, verifying lets me watch.
@@ -33,6 +33,7 @@ Each has the answer that the program gives today.
 15. A household's limit on verified days, if it has one, is always more than its grace period.
 16. After warnings are reset, nobody is refused until they've been warned again and that grace period
     has ended.
+17. Within the wait between moves, the only move accepted is one move back.
 
 ## Other rules
 - Given `today`, a watch or a verification counts as dated then. A check-in, invitation, acceptance
@@ -83,9 +84,10 @@ Each has the answer that the program gives today.
 - After a move, or the end of a second home, devices that are tied there keep their tie days.
 - A member's remedy is the first of these that applies: get the waiting request for this network
   approved; get a travel pass, if days are left; request a second home, for a child who has none;
-  declare a move, for an adult, if one is allowed and the main home has gone unused for more than
-  `tie_days`; check the device in at home. If that would leave it untied on the attempt's date, they
-  are told to release a device first, and any in their own places will do.
+  declare a move, for an adult, if it would be a move back, or if one is allowed and the main home
+  has gone unused for more than `tie_days`; check the device in at home. If that would leave it
+  untied on the attempt's date, they are told to release a device first, and any in their own places
+  will do.
 - Anyone else's is to accept their invitation, to ask for one, or if the household is full, to get
   their own plan. Where joining wouldn't be enough, the answer's `then` names the second step.
   It's the remedy that they'd get as a member. With no invitation their role isn't known, so it's

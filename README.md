@@ -25,6 +25,15 @@ uses one verified day for each date on which they verify, and each `verify` answ
 for someone who never joined. At 0, verifying is rejected as `no_verified_days`, but the answer
 stays `verify` until the grace period ends, and its remedy still works.
 
+## Moving, and moving back
+`declare_move` changes the main home, and the next move then has to wait `days_between_moves`. But
+during that wait the family can **move back** to the home that it left, unless that's dated before
+the move. A move back starts the wait anew, and can't itself be undone within it. A return once the
+wait is over is an ordinary move. A move that an earlier release saved can't be undone.
+
+While a move back to the attempt's network would be accepted, an adult with no travel days left is
+told `declare_move`, however lately the main home was used.
+
 ## Changing the grace period
 `set_grace_days` gives one household a new `grace_days`, for members and non-members alike. It
 counts from the dates of the warnings that already stand, and changes nothing else. If the policy
@@ -185,8 +194,9 @@ event's date here is the one that it counts as (see "Give today's date").
   nobody's travel days.
 - Only a child has a second home. It counts from its approval until it's replaced or dropped or the
   child leaves, and at no other time.
-- Only a move changes the main home or makes it the same as a second home. One that's dated too soon
-  after the last is rejected.
+- Only a move changes the main home or makes it the same as a second home.
+- Within the wait between moves, a move is accepted just if it's back to the home that the last one
+  left, isn't dated before that one, and doesn't undo a move back. It starts the wait anew.
 - A member spends at most one travel day on a date, however many devices they use. They spend it
   only by watching under their own pass for that date, and never spend more than a year's allowance.
 - A member's pass is accepted just if its length is within the policy's. It's never taken away, and

@@ -36,6 +36,7 @@ pub type Household {
   pub readonly owner: MemberId,
   pub readonly home: Network,
   pub readonly moved_on: Date? = none,
+  pub readonly former_home: Network? = none,  // What the last move left, if that can be undone.
   home_seen_on: Date? = none,  // The latest check-in at the main home, or else the move there.
   pub readonly members: Map<MemberId, Member>,
   pub readonly former_members: Set<MemberId> = Set(),
@@ -146,8 +147,10 @@ pub type Household {
   // Only an answer promises days of grace, and nothing else takes any back.
   claim every pub method except [watch] { identical(@promises, old @promises) }
 
-  // Only a declared move changes the main home, or the wait for the next one.
-  claim every pub method except [declare_move] { @home == old @home and @moved_on == old @moved_on }
+  // Only a declared move changes the main home, the wait for the next one, or the way back.
+  claim every pub method except [declare_move] {
+    @home == old @home and @moved_on == old @moved_on and @former_home == old @former_home
+  }
 
   // Only a visit ties a device, and nothing else but a release or a removal unties one.
   claim every pub method except [check_in, watch, release_device, remove_member] {

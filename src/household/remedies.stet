@@ -4,13 +4,14 @@ part of household
 // True if the household would accept these steps, and then admit the visit.
 pub spec fn Household.is_way_back(self, visit: Visit, remedy: Remedy, then: Remedy?) -> Bool {
   has_days = @travel_days_left(visit.member, visit.date.year) > 0
+  can_move = @may_move(visit.date) or @may_move_back(visit.network, visit.date)
   if @members.get(visit.member) is some(member) {
     second_step: Remedy? = if remedy == :release_device { :check_in_at_home } else { none }
     return then == second_step and visit.network != @home and match remedy {
       :get_second_home_approved => member.requested_home == visit.network
       :get_travel_pass => has_days
       :request_second_home => member.role == :child and not @has_two_homes(member)
-      :declare_move => @may_move(visit.date)
+      :declare_move => can_move
       :check_in_at_home => not @would_stay_untied(visit)
       :release_device => @would_stay_untied(visit)
       :accept_invitation | :ask_for_invitation | :get_own_plan => false
@@ -30,7 +31,7 @@ pub spec fn Household.is_way_back(self, visit: Visit, remedy: Remedy, then: Reme
     some(:request_second_home) => remedy == :accept_invitation
       and @invitations.get(visit.member)?.role == :child
       and visit.network != @home
-    some(:declare_move) => visit.network != @home and @may_move(visit.date)
+    some(:declare_move) => visit.network != @home and can_move
     some(_) => false
   }
 }
@@ -54,8 +55,9 @@ fn Household.remedy_for(self, member: Member, visit: Visit) -> Remedy {
   if member.requested_home == visit.network { return :get_second_home_approved }
   if @travel_days_left(visit.member, visit.date.year) > 0 { return :get_travel_pass }
   if member.role == :child and not @has_two_homes(member) { return :request_second_home }
-  if member.role == :adult and @seems_to_have_moved(visit.date) and @may_move(visit.date) {
-    return :declare_move
+  if member.role == :adult {
+    if @may_move_back(visit.network, visit.date) { return :declare_move }
+    if @seems_to_have_moved(visit.date) and @may_move(visit.date) { return :declare_move }
   }
 
   if @has_room_for(visit) { :check_in_at_home } else { :release_device }
