@@ -67,3 +67,19 @@ check <<'END'
 {"event":"declare_move","date":"2027-04-03","network":"elm"}
   {"result":"rejected","reason":"moved_too_recently"}
 END
+
+# A home that has never been used counts as unused since the household's first event.
+check <<'END'
+{"event":"watch","date":"2027-01-01","member":"ann","device":"tv","network":"fir"}
+  {"result":"verify","reason":"away_from_home","remedy":"check_in_at_home","grace_days_left":7}
+{"event":"watch","date":"2027-01-31","member":"ann","device":"tv","network":"fir"}
+  {"result":"refuse","reason":"away_from_home","remedy":"check_in_at_home","warned_on":"2027-01-01"}
+{"event":"watch","date":"2027-02-01","member":"ann","device":"tv","network":"fir"}
+  {"result":"refuse","reason":"away_from_home","remedy":"declare_move","warned_on":"2027-01-01"}
+{"event":"watch","date":"2027-06-01","member":"ann","device":"tv","network":"fir"}
+  {"result":"refuse","reason":"away_from_home","remedy":"declare_move","warned_on":"2027-01-01"}
+{"event":"declare_move","date":"2027-06-01","network":"fir"}
+  {"result":"done"}
+{"event":"watch","date":"2027-06-01","member":"ann","device":"tv","network":"fir"}
+  {"result":"allow","basis":"home","travel_days_left":0}
+END
