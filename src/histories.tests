@@ -168,6 +168,22 @@ test "every outcome matches the model's" (limits: Limits, steps: [Step; 40]) {
   _ = compare_with_model(limits, steps)
 }
 
+// The family above dates from long before its history. Here the first event is drawn too, and with
+// no travel days, each answer shows whether the main home counts as unused.
+test "a new household's first outcomes match the model's" (limits: Limits, steps: [Step; 8]) {
+  policy = Policy { ..limits.policy(), travel_days_per_year: 0 }
+  var plan = Household(policy, "ann", "elm")
+  var model = Model { policy, members: ["ann"], children: [], ever_joined: ["ann"], dates: [] }
+  for event in history_of(steps) {
+    expect events.apply(edit plan, event) == model.apply(event)
+    for on_day in 345..375 {
+      var trial = copy plan, trial_model = copy model
+      attempt = Event.watch(visit(on_day, "ann", "laptop", "train"))
+      expect events.apply(edit trial, attempt) == trial_model.apply(attempt)
+    }
+  }
+}
+
 fn pick<T: Copy>(edit rng: random.Rng, choices: [T]) -> T { choices[rng.below(choices.size)] }
 
 // Most steps are on time, and most actions are watches.

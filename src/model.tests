@@ -360,8 +360,8 @@ fn Model.remedy(self, visit: Visit) -> Remedy {
   Visit { date, member, network, .. } = visit
   is_child = @children.has(member)
   has_one_home = @second_homes.all(home => home.member != member or home.network == @home)
-  is_home_unused = not @main_home_dates.is_empty()
-    and not @main_home_dates.any(used => is_within(@policy.tie_days, used, date))
+  since = if @main_home_dates.is_empty() { @dates[..1] } else { @main_home_dates[..] }
+  is_home_unused = not since.any(used => is_within(@policy.tie_days, used, date))
 
   choices: List<(Remedy, Bool)> = if @members.has(member) {
     [
