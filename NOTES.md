@@ -88,6 +88,9 @@ Each has the answer that the program gives today.
   has gone unused for more than `tie_days`; check the device in at home. If that would leave it
   untied on the attempt's date, they are told to release a device first, and any in their own places
   will do.
+- Until it's first used, the main home counts as unused since the date of the household's first
+  watch, check-in or accepted dated change: the first to arrive, whoever's it is. An earlier save
+  counts from its next one.
 - Anyone else's is to accept their invitation, to ask for one, or if the household is full, to get
   their own plan. Where joining wouldn't be enough, the answer's `then` names the second step.
   It's the remedy that they'd get as a member. With no invitation their role isn't known, so it's

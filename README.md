@@ -241,6 +241,7 @@ event's date here is the one that it counts as (see "Give today's date").
 A plain model in src/model.tests works out every outcome of generated histories by itself, which
 reach every basis, reason, remedy and rejection. That and the examples are all that check:
 - That each step named is the simplest, in NOTES.md's order, and which reason a member is given.
+- How long the main home counts as unused, including one that has never been used.
 - That a warning isn't dated later than it should be or cleared too soon, and that an answer's days
   left include all of those that were kept from a longer period.
 - That `events.apply`, which `replay` and the command use, hands each event to the right call and

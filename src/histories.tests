@@ -390,7 +390,9 @@ test "a saved household reads back the same" (limits: Limits, steps: [Step; 40])
 
 // Saves the household as the release before promises did.
 fn saved_the_old_way(plan: Household) -> Text {
-  saved = json.encode(plan).replace(`,"former_home":` + json.encode(plan.former_home), "")
+  saved = json.encode(plan)
+    .replace(`,"former_home":` + json.encode(plan.former_home), "")
+    .replace(`,"first_date":"2027-01-01"`, "")
   (before, rest) = saved.cut_text(`"promises":`)
   (_, after) = (rest else panic("it has promises")).cut_text(`"verifications":`)
   before.replace(`"stet_version":2,`, "") + `"verifications":` + (after else panic("they're next"))

@@ -49,6 +49,7 @@ pub type Household {
   verifications: Set<Verified> = Set(),
   verified_dates: Map<(MemberId, Year), Set<Date>> = Map(),  // Kept only if there's a limit.
   pub readonly latest_date: Date? = none,  // Of any watch, check-in or accepted change.
+  first_date: Date? = none,  // Of the first of those to arrive. An earlier save takes its next.
 }
   claim @members.has(@owner) and @members.size <= @policy.max_members
 

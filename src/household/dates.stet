@@ -31,6 +31,7 @@ spec fn Household.adds_nothing_after(self, before: Household, date: Date) -> Boo
 // True if the household has recorded no date after this day. Only a pass may be for a later one.
 pub spec fn Household.has_nothing_after(self, day: Date) -> Bool {
   is_by(@latest_date, day)
+    and is_by(@first_date, day)
     and is_by(@moved_on, day)
     and is_by(@home_seen_on, day)
     and (every _, invitation in @invitations { invitation.sent_on <= day })
@@ -66,7 +67,7 @@ fn Household.newest_date_on_record(self) -> Date? {
     if @has_nothing_after(day) { is_by(result, day) }
   }
 
-  var dates = [@moved_on, @home_seen_on].filter_map(date => date)
+  var dates = [@first_date, @moved_on, @home_seen_on].filter_map(date => date)
   dates.append(@invitations.map((_, invitation) => invitation.sent_on))
   dates.append(@ties.map((_, tie) => tie.checked_in_on))
   dates.append(@warnings.values())
@@ -85,4 +86,7 @@ fn Household.newest_date_on_record(self) -> Date? {
   dates.max()
 }
 
-fn Household.note_date(edit self, date: Date) { @latest_date = @date_reached(date) }
+fn Household.note_date(edit self, date: Date) {
+  @latest_date = @date_reached(date)
+  @first_date = @first_date else date
+}

@@ -18,6 +18,7 @@ pub fn Household.declare_move(edit self, network: Network, date: Date, today: Da
       former_home: if is_too_soon { none } else { old @home },
       home_seen_on: day,
       latest_date: @latest_date,
+      first_date: @first_date,
     })
   }
 
@@ -48,7 +49,9 @@ fn Household.may_move_back(self, network: Network, date: Date) -> Bool {
   network == @former_home and @moved_on is some(last) and last <= date and not @may_move(date)
 }
 
-// True if the main home has gone unused for longer than a tie lasts.
+// True if the main home has gone unused for longer than a tie lasts. Until it's first used,
+// that counts from the household's first event.
 fn Household.seems_to_have_moved(self, date: Date) -> Bool {
-  @home_seen_on is some(seen) and time.days_between(seen, date) > @policy.tie_days
+  unused_since = @home_seen_on else @first_date else return false
+  time.days_between(unused_since, date) > @policy.tie_days
 }

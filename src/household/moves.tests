@@ -54,6 +54,14 @@ test "a move is suggested only if the home is unused and the move would be accep
   expect remedy_in(plan.watch(visit(121, "ann", "tv", "ash"))) == :declare_move
 }
 
+test "an earlier save whose home was never used counts from its next event" {
+  var plan = family(Policy { ..usual_policy, travel_days_per_year: 0 })
+  plan = json.decode_saved<Household>(json.encode(plan).replace(`,"first_date":"2027-01-01"`, ""))
+  expect remedy_in(plan.watch(visit(100, "ann", "tv", "fir"))) == :check_in_at_home
+  expect remedy_in(plan.watch(visit(130, "ann", "tv", "fir"))) == :check_in_at_home
+  expect remedy_in(plan.watch(visit(131, "ann", "tv", "fir"))) == :declare_move
+}
+
 // Without `today`, the library has nothing to check a date against.
 test "a move that's dated far ahead takes effect at once, and blocks others until then" {
   var plan = family()

@@ -88,6 +88,7 @@ pub fn Household.check_in(edit self, visit: Visit) -> Bool {
     warnings: @warnings,
     home_seen_on: @home_seen_on,
     latest_date: @latest_date,
+    first_date: @first_date,
   })
 
   spec is_tying = result and not (old self).would_stay_untied(counted)
@@ -95,7 +96,7 @@ pub fn Household.check_in(edit self, visit: Visit) -> Bool {
   claim if result {
     @is_tied(visit.device, counted.date) == is_tying and @ties.has(visit.device) == is_tying
   } else {
-    identical(self, Household { ..old self, latest_date: @latest_date })
+    identical(self, Household { ..old self, latest_date: @latest_date, first_date: @first_date })
   }
 
   claim @has_reached(counted.date)

@@ -34,7 +34,7 @@ test "the last travel day covers its whole date, and the new year brings more" {
   expect plan.watch(visit(363, "ann", "phone", "inn")) is :allow(_)
   expect plan.watch(visit(363, "ann", "tv", "inn")) is :allow(_)
   expect plan.watch(visit(364, "ann", "tv", "inn"))
-    == :verify(Warned { reason: :no_travel_days, remedy: :check_in_at_home, grace_days_left: 7 })
+    == :verify(Warned { reason: :no_travel_days, remedy: :declare_move, grace_days_left: 7 })
   expect plan.watch(visit(365, "ann", "tv", "inn")) is :allow(_)
 }
 

@@ -68,6 +68,7 @@ pub fn Household.record_verification(edit self, verification: Verification) fail
     verifications: @verifications,
     verified_dates: @verified_dates,
     latest_date: @latest_date,
+    first_date: @first_date,
   })
 
   spec passed = Verified { date: day, member: person, device: verification.device }
