@@ -83,3 +83,27 @@ check <<'END'
 {"event":"watch","date":"2027-06-01","member":"ann","device":"tv","network":"fir"}
   {"result":"allow","basis":"home","travel_days_left":0}
 END
+
+# A child isn't told to replace a waiting request, unless it's for what's now the main home.
+check <<'END'
+{"event":"invite","date":"2027-01-01","member":"kit","role":"child"}
+  {"result":"done"}
+{"event":"accept_invitation","date":"2027-01-01","member":"kit"}
+  {"result":"done"}
+{"event":"request_second_home","member":"kit","network":"oak"}
+  {"result":"done"}
+{"event":"watch","date":"2027-02-01","member":"kit","device":"tablet","network":"inn"}
+  {"result":"verify","reason":"away_from_home","remedy":"check_in_at_home","grace_days_left":7}
+{"event":"watch","date":"2027-02-01","member":"kit","device":"tablet","network":"oak"}
+  {"result":"verify","reason":"away_from_home","remedy":"get_second_home_approved","grace_days_left":7}
+{"event":"drop_second_home","member":"kit","network":"oak"}
+  {"result":"done"}
+{"event":"watch","date":"2027-02-02","member":"kit","device":"tablet","network":"inn"}
+  {"result":"verify","reason":"away_from_home","remedy":"request_second_home","grace_days_left":6}
+{"event":"request_second_home","member":"kit","network":"oak"}
+  {"result":"done"}
+{"event":"declare_move","date":"2027-02-03","network":"oak"}
+  {"result":"done"}
+{"event":"watch","date":"2027-02-03","member":"kit","device":"tablet","network":"inn"}
+  {"result":"verify","reason":"away_from_home","remedy":"request_second_home","grace_days_left":5}
+END
