@@ -360,6 +360,7 @@ fn Model.remedy(self, visit: Visit) -> Remedy {
   Visit { date, member, network, .. } = visit
   is_child = @children.has(member)
   has_one_home = @second_homes.all(home => home.member != member or home.network == @home)
+  is_waiting = @requests.any(home => home.member == member and home.network != @home)
   since = if @main_home_dates.is_empty() { @dates[..1] } else { @main_home_dates[..] }
   is_home_unused = not since.any(used => is_within(@policy.tie_days, used, date))
 
@@ -367,7 +368,7 @@ fn Model.remedy(self, visit: Visit) -> Remedy {
     [
       (:get_second_home_approved, @requests.has(SecondHome { member, network })),
       (:get_travel_pass, @days_left(visit) > 0),
-      (:request_second_home, is_child and has_one_home),
+      (:request_second_home, is_child and has_one_home and not is_waiting),
       (:declare_move, not is_child and @is_move_back(network, date)),
       (:declare_move, not is_child and is_home_unused and not @has_moved_lately(date)),
       (:release_device, @would_stay_untied(visit)),

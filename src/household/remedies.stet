@@ -36,6 +36,16 @@ pub spec fn Household.is_way_back(self, visit: Visit, remedy: Remedy, then: Reme
   }
 }
 
+// True unless the answer names a step that would replace a request which could be approved.
+spec fn Household.spares_request(self, person: MemberId, answer: Answer) -> Bool {
+  if answer is :verify(Warned { remedy, then, .. }) | :refuse(Refused { remedy, then, .. })
+      and (remedy == :request_second_home or then == :request_second_home) {
+    every network: Network { not @could_approve(person, network) }
+  } else {
+    true
+  }
+}
+
 // Returns the simplest of the steps that would get this visit admitted.
 fn Household.remedy(self, visit: Visit) -> Remedy {
   // A child isn't told to bring a device home until they have two different homes.

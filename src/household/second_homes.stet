@@ -5,6 +5,10 @@ pub spec fn Household.second_home_of(self, person: MemberId) -> Network? {
   if @members.get(person) is some(member) { member.second_home } else { none }
 }
 
+spec fn Household.could_approve(self, child: MemberId, network: Network) -> Bool {
+  @members.get(child) is some(member) and member.requested_home == network and network != @home
+}
+
 // A second home that the family has moved into doesn't count.
 fn Household.has_two_homes(self, member: Member) -> Bool {
   member.second_home is some(other) and other != @home
@@ -30,10 +34,7 @@ pub fn Household.request_second_home(edit self, child: MemberId, network: Networ
 
 // This names the network, so that a request which changed during its review isn't approved unseen.
 pub fn Household.approve_second_home(edit self, child: MemberId, network: Network) fails Rejection {
-  claim succeeds
-    == ((old @members).get(child) is some(member)
-      and member.requested_home == network
-      and network != @home)
+  claim succeeds == (old self).could_approve(child, network)
   claim every person: MemberId {
     if succeeds and person == child {
       @second_home_of(person) == network

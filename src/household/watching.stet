@@ -52,6 +52,9 @@ pub fn Household.watch(edit self, attempt: Visit) -> Answer {
     @is_way_back(visit, remedy, then)
   }
 
+  // A child whose waiting request could be approved is never told to make another.
+  claim @spares_request(visit.member, result)
+
   // Nobody who has never joined is allowed.
   claim if result is :allow(_) { @has_ever_joined(visit.member) }
 
@@ -162,6 +165,8 @@ fn Household.challenge(edit self, visit: Visit) -> Answer {
   claim if result is :verify(Warned { remedy, then, .. }) | :refuse(Refused { remedy, then, .. }) {
     @is_way_back(visit, remedy, then)
   }
+
+  claim @spares_request(visit.member, result)
 
   claim if result is :verify(warned) {
     warned.verified_days_left == @verified_days_left(visit.member, visit.date)
