@@ -34,6 +34,7 @@ Each has the answer that the program gives today.
 16. After warnings are reset, nobody is refused until they've been warned again and that grace period
     has ended.
 17. Within the wait between moves, the only move accepted is one move back.
+18. A child whose waiting request could be approved is never told to make another.
 
 ## Other rules
 - Given `today`, a watch or a verification counts as dated then. A check-in, invitation, acceptance
@@ -83,11 +84,11 @@ Each has the answer that the program gives today.
   none for as long as it's the main one. A waiting request for the main home can't be approved.
 - After a move, or the end of a second home, devices that are tied there keep their tie days.
 - A member's remedy is the first of these that applies: get the waiting request for this network
-  approved; get a travel pass, if days are left; request a second home, for a child who has none;
-  declare a move, for an adult, if it would be a move back, or if one is allowed and the main home
-  has gone unused for more than `tie_days`; check the device in at home. If that would leave it
-  untied on the attempt's date, they are told to release a device first, and any in their own places
-  will do.
+  approved; get a travel pass, if days are left; request a second home, for a child who has none and
+  no waiting request that could be approved; declare a move, for an adult, if it would be a move
+  back, or if one is allowed and the main home has gone unused for more than `tie_days`; check the
+  device in at home. If that would leave it untied on the attempt's date, they are told to release a
+  device first, and any in their own places will do.
 - Until it's first used, the main home counts as unused since the date of the household's first
   watch, check-in or accepted dated change: the first to arrive, whoever's it is. An earlier save
   counts from its next one.

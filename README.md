@@ -34,6 +34,11 @@ wait is over is an ordinary move. A move that an earlier release saved can't be 
 While a move back to the attempt's network would be accepted, an adult with no travel days left is
 told `declare_move`, however lately the main home was used.
 
+## Second homes
+The family requests a child's second home, and the service approves it. A child has one request at a
+time, so **a new request replaces the last**. While one is waiting, the child isn't told
+`request_second_home`, unless it's for what's now the main home.
+
 ## Changing the grace period
 `set_grace_days` gives one household a new `grace_days`, for members and non-members alike. It
 counts from the dates of the warnings that already stand, and changes nothing else. If the policy
@@ -183,6 +188,7 @@ event's date here is the one that it counts as (see "Give today's date").
   same attempt is then allowed. This assumes that the family sends the invitation, and that the
   service issues the pass or approves the second home. `get_own_plan` means a new household. For
   `release_device`, any device in the member's places will do.
+- A child whose waiting request could be approved is never told to make another.
 - Someone who's asked to verify can do so straight away, and then watch, just if they're told that
   they have a verified day left. With no limit, anyone who has ever joined can. A verification
   counts only for the same viewer, device and date.

@@ -48,10 +48,13 @@ spec fn Household.spares_request(self, person: MemberId, answer: Answer) -> Bool
 
 // Returns the simplest of the steps that would get this visit admitted.
 fn Household.remedy(self, visit: Visit) -> Remedy {
-  // A child isn't told to bring a device home until they have two different homes.
+  // A child isn't told to bring a device home until they have two different homes, or are waiting
+  // for the second to be approved.
   claim if result is :check_in_at_home | :release_device
       and @members.get(visit.member)?.role == :child {
-    @second_home_of(visit.member) is some(other) and other != @home
+    (@second_home_of(visit.member) is some(other) and other != @home)
+      or (@members[visit.member].requested_home is some(requested)
+        and @could_approve(visit.member, requested))
   }
 
   if @members.get(visit.member) is some(member) { return @remedy_for(member, visit) }
@@ -64,7 +67,10 @@ fn Household.remedy(self, visit: Visit) -> Remedy {
 fn Household.remedy_for(self, member: Member, visit: Visit) -> Remedy {
   if member.requested_home == visit.network { return :get_second_home_approved }
   if @travel_days_left(visit.member, visit.date.year) > 0 { return :get_travel_pass }
-  if member.role == :child and not @has_two_homes(member) { return :request_second_home }
+  if member.role == :child and not @has_two_homes(member) and not @awaits_approval(member) {
+    return :request_second_home
+  }
+
   if member.role == :adult {
     if @may_move_back(visit.network, visit.date) { return :declare_move }
     if @seems_to_have_moved(visit.date) and @may_move(visit.date) { return :declare_move }

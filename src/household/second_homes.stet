@@ -14,6 +14,11 @@ fn Household.has_two_homes(self, member: Member) -> Bool {
   member.second_home is some(other) and other != @home
 }
 
+// A request for what's now the main home doesn't count, since it can't be approved.
+fn Household.awaits_approval(self, member: Member) -> Bool {
+  member.requested_home is some(requested) and requested != @home
+}
+
 // A new request replaces the last one. An approved home stays in force while the request waits.
 pub fn Household.request_second_home(edit self, child: MemberId, network: Network) fails Rejection {
   claim succeeds
