@@ -147,6 +147,29 @@ check <<'END'
   {"result":"refuse","reason":"away_from_home","remedy":"get_travel_pass","warned_on":"2027-03-01"}
 END
 
+# Nor does it take back a date that's been verified, on that device.
+set_policy ', "verified_days_per_year": 10'
+check <<'END'
+{"event":"watch","date":"2027-03-01","member":"ann","device":"phone","network":"inn"}
+  {"result":"verify","reason":"away_from_home","remedy":"get_travel_pass","grace_days_left":7,"verified_days_left":10}
+{"event":"watch","date":"2027-03-01","member":"ann","device":"tablet","network":"inn"}
+  {"result":"verify","reason":"away_from_home","remedy":"get_travel_pass","grace_days_left":7,"verified_days_left":10}
+{"event":"set_grace_days","grace_days":9}
+  {"result":"done"}
+{"event":"record_verification","date":"2027-03-09","member":"ann","device":"phone"}
+  {"result":"done"}
+{"event":"watch","date":"2027-03-09","member":"ann","device":"phone","network":"inn"}
+  {"result":"allow","basis":"verified","travel_days_left":30}
+{"event":"set_grace_days","grace_days":7}
+  {"result":"done"}
+{"event":"watch","date":"2027-03-09","member":"ann","device":"phone","network":"inn"}
+  {"result":"allow","basis":"verified","travel_days_left":30}
+{"event":"watch","date":"2027-03-09","member":"ann","device":"tablet","network":"inn"}
+  {"result":"refuse","reason":"away_from_home","remedy":"get_travel_pass","warned_on":"2027-03-01"}
+{"event":"watch","date":"2027-03-10","member":"ann","device":"phone","network":"inn"}
+  {"result":"refuse","reason":"away_from_home","remedy":"get_travel_pass","warned_on":"2027-03-01"}
+END
+
 # A number that's negative, fractional or missing stops the run.
 for field in ',"grace_days":-1' ',"grace_days":1.5' ''; do
   code=0

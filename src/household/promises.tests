@@ -49,6 +49,34 @@ test "a longer period can be taken back until it has been told of" {
   expect plan.watch(visit(15, "ann", "tv", "inn")) is :refuse(_)
 }
 
+test "a verification keeps grace through its date, as days that were told of do" {
+  var plan = family()
+  if each(false, true) { plan.remove_member("kit") }
+  expect plan.watch(visit(0, "kit", "tv", "inn")) is :verify(_)
+  plan.set_grace_days(14)
+  plan.record_verification(Verification { date: day(10), member: "kit", device: "tv" })
+  plan.set_grace_days(7)
+  expect plan.watch(visit(8, "kit", "tv", "inn")) is :verify(Warned { grace_days_left: 2, .. })
+  plan.record_verification(Verification { date: day(9), member: "kit", device: "tv" })
+  expect plan.watch(visit(each(9, 10), "kit", "tv", "inn")) is :allow(_)
+  expect plan.watch(visit(11, "kit", "tv", "inn")) is :refuse(_)
+}
+
+test "a date that an earlier release saved as verified outlasts a shorter period" {
+  saved = `{"stet_version":2,"policy":{"tie_days":30,"grace_days":9,"max_members":4,`
+    + `"invitation_days":14,"travel_days_per_year":30,"max_pass_days":14,"days_between_moves":90},`
+    + `"owner":"ann","home":"elm","members":{"ann":{"role":"adult"}},"former_members":[],`
+    + `"invitations":{},"ties":{},"passes":{},"travel_dates":[],`
+    + `"warnings":[[{"person":"ann","device":"tv"},"2027-01-01"]],`
+    + `"promises":[[{"person":"ann","device":"tv"},{"warned_on":"2027-01-01","grace_days":7}]],`
+    + `"verifications":[{"date":"2027-01-09","member":"ann","device":"tv"}],"verified_dates":[],`
+    + `"latest_date":"2027-01-09"}`
+  var plan = json.decode_saved<Household>(saved)
+  plan.set_grace_days(7)
+  expect plan.watch(visit(8, "ann", "tv", "inn")) is :allow(_)
+  expect plan.watch(visit(9, "ann", "tv", "inn")) is :refuse(_)
+}
+
 test "a stranger keeps their days only on the devices where they were told of them" {
   var plan = family()
   expect plan.watch(visit(0, "zed", "tv", "inn")) is :verify(_)
