@@ -127,7 +127,8 @@ pub fn replay(edit plan: Household, history: [Event]) -> List<Outcome> {
     every at in 0..history.size { follows_a_warning(history, result, at, (old plan).policy) }
   }
 
-  // Nobody is refused within the days that they were told were left, whatever the household's past.
+  // Nobody is refused within the days that they were told were left, or through a date that
+  // they've verified for, whatever the household's past.
   claim every at in 0..history.size { breaks_no_promise(history, result, at) }
 
   // A second home is recognized from its approval to its end, and at no other time.

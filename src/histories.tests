@@ -184,6 +184,22 @@ test "a new household's first outcomes match the model's" (limits: Limits, steps
   }
 }
 
+// Other histories seldom verify on a day that only a longer period gave, and then shorten it.
+test "verifying between changes of grace period matches the model" (
+  limits: Limits,
+  steps: [Step; 12],
+  periods: [(GraceDays, GraceDays); 12],
+) {
+  var mixed = List<Step>()
+  for at, step in steps {
+    (first, second) = periods[at]
+    mixed.push(Step { ..step, actions: [:set_grace(first), :verify, :set_grace(second)] })
+    mixed.push(Step { ..step, wait: 0, actions: [:watch_away, :watch, step.actions[0]] })
+  }
+
+  _ = compare_with_model(limits, mixed)
+}
+
 fn pick<T: Copy>(edit rng: random.Rng, choices: [T]) -> T { choices[rng.below(choices.size)] }
 
 // Most steps are on time, and most actions are watches.

@@ -225,11 +225,18 @@ fn Model.set_grace(edit self, days: Size) {
   @policy = Policy { ..@policy, grace_days: days }
 }
 
-// The number of the last day of grace: the present period's, or any later one that was told of.
+// The number of the last day of grace: the present period's, or any later one that was told of or
+// verified for.
 fn Model.last_day(self, person: MemberId, device: DeviceId, warned_on: Date) -> Int {
   var last = warned_on.day_number() + @policy.grace_days
   for (told, through) in @promises {
     if told.member == person and told.device == device { last = max(last, through) }
+  }
+
+  for passed in @verifications {
+    if passed.member == person and passed.device == device {
+      last = max(last, passed.date.day_number())
+    }
   }
 
   last

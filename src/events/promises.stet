@@ -2,17 +2,37 @@
 // warning is or on when one is cleared, but only on what the viewer was told.
 part of events
 
+spec data Assurance { member: MemberId, device: DeviceId, date: Date, days_left: Int }
+
+// The days that this outcome leads a viewer to count on.
+spec fn assurance(event: Event, outcome: Outcome) -> Assurance? {
+  if event is :watch(told) and outcome is :answered(:verify(warned)) {
+    return Assurance {
+      member: told.member,
+      device: told.device,
+      date: answered_on(told),
+      days_left: warned.grace_days_left,
+    }
+  }
+
+  if event is :record_verification(Verification { date, member, device, today })
+      and outcome is :done {
+    return Assurance { member, device, date: today else date, days_left: 0 }
+  }
+
+  none
+}
+
 // True unless this outcome refuses someone on a date that an earlier answer said they had left on
-// that device.
+// that device, or on or before a date that they've verified for there.
 spec fn breaks_no_promise(history: [Event], outcomes: [Outcome], at: Int) -> Bool {
   some(:answered(:refuse(_))) = outcomes.get(at) else return true
   some(:watch(visit)) = history.get(at) else return false
   every earlier in 0..at {
-    if history[earlier] is :watch(told)
-        and outcomes[earlier] is :answered(:verify(warned))
-        and told.member == visit.member
-        and told.device == visit.device {
-      time.days_between(answered_on(told), answered_on(visit)) > warned.grace_days_left
+    if assurance(history[earlier], outcomes[earlier]) is some(given)
+        and given.member == visit.member
+        and given.device == visit.device {
+      time.days_between(given.date, answered_on(visit)) > given.days_left
     }
   }
 }
@@ -21,9 +41,8 @@ spec fn breaks_no_promise(history: [Event], outcomes: [Outcome], at: Int) -> Boo
 
 // True if the household has promised the days left that this outcome gave.
 spec fn can_keep_promise(plan: Household, event: Event, outcome: Outcome) -> Bool {
-  :watch(told) = event else return true
-  :answered(:verify(warned)) = outcome else return true
-  plan.has_promised(told.member, told.device, answered_on(told), warned.grace_days_left)
+  given = assurance(event, outcome) else return true
+  plan.has_promised(given.member, given.device, given.date, given.days_left)
 }
 
 spec fn keeps_promises(

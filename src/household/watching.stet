@@ -11,6 +11,9 @@ pub fn Household.watch(edit self, attempt: Visit) -> Answer {
       and not (old self).is_in_grace(visit.member, visit.device, refused.warned_on, visit.date)
   }
 
+  // Nobody is refused on a device and date that they've verified for.
+  claim if @has_verified(visit) { result is not :refuse(_) }
+
   // A warning is recorded only as it's given, to this viewer, with the whole grace period ahead. A
   // member's is about this device alone.
   claim every person: MemberId, device: DeviceId {
