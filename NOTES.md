@@ -1,15 +1,7 @@
 # Notes
 
 ## Open questions
-Each has the answer that the program gives today.
-
-- **Should a shorter grace period take back days that someone was already told they had?** It
-  doesn't. The ticket says that the new number applies from then on, but rule 7 outranks it. They
-  keep those days on that device, even if they're warned anew. Everything else is shortened at once.
-- **What was promised in a household that was saved before grace periods could change?** It has only
-  its warnings to show, so each counts as a promise of the whole period, and a non-member's covers
-  all of their devices. A warning that was cleared before that save may have left no trace, so a
-  shorter period can cut into its days. Replaying the log recovers them.
+None.
 
 ## Rules that must always hold
 1. My device is never refused until I've been warned and my grace period has ended.
@@ -104,9 +96,11 @@ Each has the answer that the program gives today.
   warning's own date. It warns nobody and clears no warning, and its `today` is ignored. A number
   that isn't less than `verified_days_per_year` is rejected as `grace_too_long`.
 - A longer period helps at once, even after a refusal. Its days can be taken back until a `verify`
-  answer has told of them.
+  answer has told of them, or the viewer has verified for that date or a later one on that device.
+- A verification that an earlier release saved keeps just its own date.
 - Days that are kept after a shortening are days of grace in every way: answers count down to the
-  last of them, and verifying works. Only then does an answer give more days than `grace_days`.
+  last of them, and verifying works. Only then does an answer give more days than `grace_days`. The
+  viewer keeps them on that device even if they're warned anew.
 - A household that was saved without a latest date takes the newest date in its records, apart from
   its passes. Releasing a device doesn't set that date back.
 - Apart from its grace period, a household keeps the policy that it was created with, so it gets a

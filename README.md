@@ -13,7 +13,7 @@ The first line that applies gives the answer. The first three are only for curre
 | is on a device that checked in at a home in the last `tie_days` | `allow` |
 | has spent this date already, or has a pass for it and a travel day left | `allow`, for one travel day a date |
 | hasn't been warned | `verify`. This is the warning, and the service has to show it |
-| was warned at most `grace_days` ago, or is within days that they were told of | `verify`, or `allow` once they've verified on that device and date |
+| was warned at most `grace_days` ago, or is within days that they were told of or verified for | `verify`, or `allow` once they've verified on that device and date |
 | is past both | `refuse` |
 
 A late event is judged by its own date, but by the present members, homes and ties. A warning that
@@ -48,10 +48,13 @@ has `verified_days_per_year`, a number that isn't less than that is rejected as 
   on a device**. If Ann was told on 1 March that her phone had 7 days left, and the period is then
   cut to 2, she can still verify on it through 8 March, and its answers count down to that date. Her
   other devices get 2 days.
+- An accepted verification keeps that person's grace on that device through its date, just as days
+  told of do.
 
-A household that was saved by an earlier release has only its warnings to show what was told. Those
-keep their whole period, on every device for a non-member. But a shorter period can cut into the
-days of a warning that was cleared before that save, unless the household is rebuilt from its log.
+A household that was saved before grace periods could change has only its standing warnings to show
+what was told. Those keep their whole period, on every device for a non-member. But a shorter period
+can cut into the days of a warning that was cleared before that save, unless the household is rebuilt
+from its log.
 
 ## Releasing and limiting devices
 `release_device` unties a device, such as one that has been sold, until it's tied again at a home.
@@ -174,11 +177,13 @@ event's date here is the one that it counts as (see "Give today's date").
 - A refusal is dated more than the present `grace_days` after its warning. A warning is never dated
   before a watch, check-in or accepted change that arrived ahead of it.
 - Someone who's told that they have some days left isn't refused on that device within those days,
-  however the grace period changes.
+  however the grace period changes. Nor is someone whose verification was accepted, on that device
+  on or before its date.
 - A `verify` answer gives all the days that are left of the period, and more only if the viewer was
-  told of them before. For an attempt that's dated before its warning, they count from the warning.
-- Once the period and any days told of are over, verifying no longer helps. While the warning
-  stands, the answer is `refuse` unless a home, a tie or a travel day applies.
+  told of them before or has verified for the last. For an attempt that's dated before its warning,
+  they count from the warning.
+- Once the period and any days told of or verified for are over, verifying no longer helps. While
+  the warning stands, the answer is `refuse` unless a home, a tie or a travel day applies.
 - A change of grace period is accepted just if it's less than any `verified_days_per_year`, so that
   limit is always the larger. It's then in force until the next. It changes no tie, place, travel
   day, verified day or warning, and nothing else in the policy.

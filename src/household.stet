@@ -145,8 +145,8 @@ pub type Household {
   claim every pub method { @owner == old @owner }
   claim every pub method except [set_grace_days] { @policy == old @policy }
 
-  // Only an answer promises days of grace, and nothing else takes any back.
-  claim every pub method except [watch] { identical(@promises, old @promises) }
+  // Only an answer or a verification promises days of grace, and nothing else takes any back.
+  claim every pub method except [watch, record_verification] { identical(@promises, old @promises) }
 
   // Only a declared move changes the main home, the wait for the next one, or the way back.
   claim every pub method except [declare_move] {

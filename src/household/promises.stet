@@ -1,8 +1,9 @@
-// The days of grace that viewers have been told of. A shorter grace period can't take those back,
-// so they're kept apart from the warnings, which can be cleared while they last.
+// The days of grace that viewers have been told of or have verified for. A shorter grace period
+// can't take those back, so they're kept apart from the warnings, which can be cleared meanwhile.
 part of household
 
-// The grace period that a `verify` answer counted its days left by.
+// The grace period that a `verify` answer counted its days left by. A verification's is that of a
+// warning on its date, with no days after it.
 data Promise { warned_on: Date, grace_days: Size }
 
 // How many days after this date the viewer's promise lasts, which is negative if it has ended.
@@ -18,18 +19,18 @@ fn Household.grace_period(self, person: MemberId, device: DeviceId, warned_on: D
   max(@policy.grace_days, max(on_this_device else 0, on_any_device else 0))
 }
 
-// Records that the viewer is being told of the grace period that follows this warning.
-fn Household.promise_grace(edit self, visit: Visit, warned_on: Date) {
-  viewer = Addressee { person: visit.member, device: visit.device }
-  if @promised_days(viewer, warned_on) is some(days) and days >= @policy.grace_days { return }
+// Makes this person's grace on this device last for at least this many days after this date.
+fn Household.promise_grace(edit self, person: MemberId, device: DeviceId, date: Date, days: Size) {
+  viewer = Addressee { person, device }
+  if @promised_days(viewer, date) is some(promised) and promised >= days { return }
 
-  @promises[viewer] = Promise { warned_on, grace_days: @policy.grace_days }
+  @promises[viewer] = Promise { warned_on: date, grace_days: days }
 }
 
 // The rest is for claims.
 
-// True if this person has been told that their grace on this device lasts for at least this many
-// days after this date.
+// True if this person has been promised that their grace on this device lasts for at least this
+// many days after this date.
 pub spec fn Household.has_promised(
   self,
   person: MemberId,
@@ -45,7 +46,8 @@ spec fn lasts(promise: Promise?, date: Date, days: Int) -> Bool {
   promise is some(told) and time.days_between(told.warned_on, date) + days <= told.grace_days
 }
 
-// True if this date is within the warning's grace period as it is now, or as it was promised.
+// True if this date is within the warning's grace period as it is now, or as it was promised, or
+// has been verified for.
 spec fn Household.is_in_grace(
   self,
   person: MemberId,
@@ -53,7 +55,9 @@ spec fn Household.is_in_grace(
   warned_on: Date,
   date: Date,
 ) -> Bool {
-  time.days_between(warned_on, date) <= @policy.grace_days or @has_promised(person, device, date, 0)
+  time.days_between(warned_on, date) <= @policy.grace_days
+    or @has_promised(person, device, date, 0)
+    or @verifications.has(Verified { date, member: person, device })
 }
 
 // True if these days left run to the end of the warning's grace period, and go past it only as far

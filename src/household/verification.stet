@@ -45,8 +45,8 @@ fn Household.verified_days_left(self, person: MemberId, date: Date) -> Int? {
 }
 
 // Records that the viewer passed the service's check, which lets them watch on that device for
-// that date. It doesn't extend the grace period. A removed member may use their grace period in
-// this way too, but a stranger may not.
+// that date. It doesn't extend the grace period, but keeps it from being cut to end before then. A
+// removed member may use their grace period in this way too, but a stranger may not.
 pub fn Household.record_verification(edit self, verification: Verification) fails Rejection {
   spec day = verification.today else verification.date
   spec person = verification.member
@@ -65,6 +65,7 @@ pub fn Household.record_verification(edit self, verification: Verification) fail
   claim @adds_nothing_after(old self, day)
   claim identical(self, Household {
     ..old self,
+    promises: @promises,
     verifications: @verifications,
     verified_dates: @verified_dates,
     latest_date: @latest_date,
@@ -75,6 +76,16 @@ pub fn Household.record_verification(edit self, verification: Verification) fail
 
   claim every other: Verified {
     @verifications.has(other) == ((old @verifications).has(other) or (succeeds and other == passed))
+  }
+
+  // It promises grace through its own date, to that person on that device, and takes none back.
+  claim every other: MemberId, screen: DeviceId, on: Date, days: Int {
+    @has_promised(other, screen, on, days)
+      == ((old self).has_promised(other, screen, on, days)
+        or (succeeds
+          and other == person
+          and screen == verification.device
+          and time.days_between(day, on) + days <= 0))
   }
 
   // Under a limit, the first verification on a date uses one of its person's days. No other does.
@@ -106,6 +117,7 @@ pub fn Household.record_verification(edit self, verification: Verification) fail
   }
 
   @verifications.add(Verified { date, member, device })
+  @promise_grace(member, device, date, 0)
 }
 
 // Nobody has verified on more dates in a year than the policy allows.

@@ -105,7 +105,7 @@ pub spec fn Household.differs_only_in_policy(self, before: Household) -> Bool {
 }
 
 // Gives everyone a new grace period, which also counts from the warnings that already stand. A
-// shorter one takes back no day that a viewer has been told they have on a device.
+// shorter one takes back no day that a viewer has been told of or has verified for on a device.
 pub fn Household.set_grace_days(edit self, grace_days: Size) fails Rejection {
   // Policy's own check on its limit never has to stop the program.
   claim never panics
@@ -133,5 +133,8 @@ fn Household.grace_days_left(
   date: Date,
 ) -> Int? {
   days_left = @grace_period(person, device, warned_on) - max(time.days_between(warned_on, date), 0)
-  if days_left >= 0 { days_left } else { none }
+  if days_left >= 0 { return days_left }
+
+  // A verification that an earlier release saved has no promise to keep its date.
+  if @verifications.has(Verified { date, member: person, device }) { 0 } else { none }
 }

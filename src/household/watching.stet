@@ -205,7 +205,7 @@ fn Household.challenge(edit self, visit: Visit) -> Answer {
   warned_on = @warned_on(visit.member, visit.device) else {
     date = @date_reached(visit.date)
     @warnings[@addressee(visit.member, visit.device)] = date
-    @promise_grace(visit, date)
+    @promise_grace(visit.member, visit.device, date, @policy.grace_days)
     return :verify(Warned {
       reason,
       remedy,
@@ -221,7 +221,7 @@ fn Household.challenge(edit self, visit: Visit) -> Answer {
   verification = Verified { date: visit.date, member: visit.member, device: visit.device }
   if @verifications.has(verification) { return @allow(visit, :verified) }
 
-  @promise_grace(visit, warned_on)
+  @promise_grace(visit.member, visit.device, warned_on, @policy.grace_days)
   :verify(Warned { reason, remedy, then, grace_days_left, verified_days_left })
 }
 
