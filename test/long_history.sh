@@ -86,3 +86,26 @@ awk 'BEGIN {
 
 [ "$(grep -c '"verify"' out)" -eq $((50 * 12 * 20 * (21 + 3))) ]
 [ "$(grep -c '"refuse"' out)" -eq $((50 * 12 * 20 * (7 + 25))) ]
+
+# The same years with forty new devices a month, and warnings that are reset after its 20th date.
+# Every fourth month the family moves, moves back, and tries to undo that.
+awk 'BEGIN {
+  for (year = 2000; year < 2050; year++)
+    for (month = 1; month <= 12; month++)
+      for (day = 1; day <= 28; day++) {
+        date = sprintf("\"date\":\"%d-%02d-%02d\"", year, month, day)
+        if (day == 21) print "{\"event\":\"reset_warnings\"}"
+        if (month % 4 == 1 && day <= 3)
+          print "{\"event\":\"declare_move\"," date ",\"network\":\"" (day == 2 ? "elm" : "fir") "\"}"
+        for (device = 0; device < 40; device++)
+          print "{\"event\":\"watch\"," date ",\"member\":\"ann\"," \
+            "\"device\":\"" year " " month " " device "\",\"network\":\"inn\"}"
+      }
+}' > events
+
+"$PROGRAM" "$(dirname "$0")/../demo/household.json" events > out
+
+[ "$(grep -c '"verify"' out)" -eq $((50 * 12 * 40 * (8 + 8))) ]
+[ "$(grep -c '"refuse"' out)" -eq $((50 * 12 * 40 * 12)) ]
+[ "$(grep -c '"done"' out)" -eq $((50 * (12 + 3 * 2))) ]
+[ "$(grep -c '"moved_too_recently"' out)" -eq $((50 * 3)) ]
