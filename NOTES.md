@@ -23,8 +23,8 @@ None.
 13. After a device is released, it doesn't play as tied until it has been home again.
 14. Changing the grace period never changes a tie, a place, or anyone's travel or verified days.
 15. A household's limit on verified days, if it has one, is always more than its grace period.
-16. After warnings are reset, nobody is refused until they've been warned again and that grace period
-    has ended.
+16. After warnings are reset, nobody is refused until they've been warned again and that grace
+    period has ended.
 17. Within the wait between moves, the only move accepted is one move back.
 18. A child whose waiting request could be approved is never told to make another.
 
@@ -97,7 +97,6 @@ None.
   that isn't less than `verified_days_per_year` is rejected as `grace_too_long`.
 - A longer period helps at once, even after a refusal. Its days can be taken back until a `verify`
   answer has told of them, or the viewer has verified for that date or a later one on that device.
-- A verification that an earlier release saved keeps just its own date.
 - Days that are kept after a shortening are days of grace in every way: answers count down to the
   last of them, and verifying works. Only then does an answer give more days than `grace_days`. The
   viewer keeps them on that device even if they're warned anew.

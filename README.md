@@ -49,12 +49,12 @@ has `verified_days_per_year`, a number that isn't less than that is rejected as 
   cut to 2, she can still verify on it through 8 March, and its answers count down to that date. Her
   other devices get 2 days.
 - An accepted verification keeps that person's grace on that device through its date, just as days
-  told of do.
+  told of do. One that an earlier release saved keeps just its own date.
 
 A household that was saved before grace periods could change has only its standing warnings to show
 what was told. Those keep their whole period, on every device for a non-member. But a shorter period
-can cut into the days of a warning that was cleared before that save, unless the household is rebuilt
-from its log.
+can cut into the days of a warning that was cleared before that save, unless the household is
+rebuilt from its log.
 
 ## Releasing and limiting devices
 `release_device` unties a device, such as one that has been sold, until it's tied again at a home.
@@ -98,17 +98,17 @@ own date as it handles the event.
 An event without `today` is believed, and so is a wrong `today`. One such date that's far ahead puts
 off the household's new refusals until then, and can keep a device tied, take another's place, block
 a move or get that attempt refused. One that's behind can backdate a warning. Dates already recorded
-stay, so to mend a household, replay its log with the right ones.
+stay, so to mend a household, replay its log with the right ones, as follows.
 
 ## Replaying a log
-**Whenever a policy or an event was altered, end the log with `reset_warnings`.** A replay can't know
-what was shown, so a watch that was allowed at the time can become a warning that nobody saw. The
-event clears every standing warning, members' and non-members', so nobody is refused until they've
-been warned again and that grace period has ended. Keep it in the log for later replays.
+**Whenever a policy or an event was altered, end the log with `reset_warnings`.** A replay can't
+know what was shown, so a watch that was allowed at the time can become a warning that nobody saw.
+The event clears every standing warning, members' and non-members', so nobody is refused until
+they've been warned again and that grace period has ended. Keep it in the log for later replays.
 
-It changes nothing else, so days already told of stay. But such a replay can still change travel days
-and days told of, since it counts both by its own answers: a watch that was free may now spend a
-travel day, and a longer grace period that someone was told of may now be rejected.
+It changes nothing else, so days already told of stay. But such a replay can still change travel
+days and days told of, since it counts both by its own answers: a watch that was free may now spend
+a travel day, and a longer grace period that someone was told of may now be rejected.
 
 ## The command
     stet build
@@ -172,8 +172,8 @@ event's date here is the one that it counts as (see "Give today's date").
 **Warnings and grace**
 - Nobody is refused without a warning that still stands: an earlier `verify` answer that gave them
   at least the whole grace period of that time. For a member, it was about the same device.
-- `reset_warnings` leaves no warning standing, and changes nothing else. So any later refusal needs a
-  warning that was given since.
+- `reset_warnings` leaves no warning standing, and changes nothing else. So any later refusal needs
+  a warning that was given since.
 - A refusal is dated more than the present `grace_days` after its warning. A warning is never dated
   before a watch, check-in or accepted change that arrived ahead of it.
 - Someone who's told that they have some days left isn't refused on that device within those days,
@@ -245,7 +245,8 @@ event's date here is the one that it counts as (see "Give today's date").
   early date can get around an invitation's expiry or the wait between moves, and a check-in from a
   slow clock may not restore access.
 - They follow one household from its creation. They don't cover days that were told of before an
-  earlier release saved it, or before its log was replayed under another policy.
+  earlier release saved it, or before its log was replayed with a policy or an event altered. Of a
+  verification that an earlier release saved, they cover only its own date.
 - A saved household is trusted to be what was saved, apart from the checks below.
 
 ## What's only tested
