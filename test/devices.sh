@@ -1,23 +1,10 @@
 #!/bin/sh
 # Releasing a household's devices, and limiting them.
 set -eu
-demo=$(dirname "$0")/../demo
-
-# The demo's household, with this many devices for each member, and these travel days.
-set_policy() {
-  sed "s/\"travel_days_per_year\": 30/\"devices_per_member\": $1, \"travel_days_per_year\": $2/" \
-    "$demo/household.json" > household.json
-}
-
-# Each event is followed by its outcome, indented.
-check() {
-  cat > exchanges
-  grep -v '^ ' exchanges | "$PROGRAM" household.json > out
-  sed -n 's/^  //p' exchanges | diff - out
-}
+. "$(dirname "$0")/helpers.sh"
 
 # A released device is warned anew, and comes last once it has been home again.
-cp "$demo/household.json" .
+set_policy
 check <<'END'
 {"event":"watch","date":"2027-03-01","member":"ann","device":"tablet","network":"inn"}
   {"result":"verify","reason":"away_from_home","remedy":"get_travel_pass","grace_days_left":7}
@@ -44,7 +31,7 @@ check <<'END'
 END
 
 # A member's places are for all their homes, and stay theirs when someone else renews the tie.
-set_policy 2 30
+set_policy devices_per_member=2
 check <<'END'
 {"event":"list_devices","date":"2027-03-01"}
   {"result":"devices","tied":[],"places":[]}
@@ -81,7 +68,7 @@ check <<'END'
 END
 
 # A new device replaces the oldest one whose tie has run out.
-set_policy 3 30
+set_policy devices_per_member=3
 check <<'END'
 {"event":"check_in","date":"2027-01-05","member":"ann","device":"a","network":"elm"}
   {"result":"at_home"}
@@ -106,7 +93,7 @@ check <<'END'
 END
 
 # Removing a member releases the devices in their places, and brings back no warning.
-set_policy 1 30
+set_policy devices_per_member=1
 check <<'END'
 {"event":"invite","date":"2027-06-01","member":"ben","role":"adult"}
   {"result":"done"}
@@ -139,7 +126,7 @@ check <<'END'
 END
 
 # With no place for the device, the remedy is to release one, until the other's tie runs out.
-set_policy 1 0
+set_policy devices_per_member=1 travel_days_per_year=0
 check <<'END'
 {"event":"check_in","date":"2027-04-01","member":"ann","device":"tv","network":"elm"}
   {"result":"at_home"}
@@ -171,11 +158,9 @@ END
 
 # A limit below 1 is malformed.
 for limit in 0 -1; do
-  set_policy $limit 30
-  code=0
+  set_policy devices_per_member=$limit
   echo '{"event":"watch","date":"2027-05-01","member":"ann","device":"tv","network":"elm"}' |
-    "$PROGRAM" household.json > out 2> err || code=$?
-  [ "$code" = 1 ]
+    expect_exit 1 "$PROGRAM" household.json
   [ ! -s out ]
   grep -q devices_per_member err
 done

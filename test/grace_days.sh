@@ -1,20 +1,10 @@
 #!/bin/sh
 # Changing one household's grace period.
 set -eu
-demo=$(dirname "$0")/../demo
-
-# The demo's household, with this added to its policy.
-set_policy() { sed "s/\"grace_days\": 7/&$1/" "$demo/household.json" > household.json; }
-
-# Each event is followed by its outcome, indented.
-check() {
-  cat > exchanges
-  grep -v '^ ' exchanges | "$PROGRAM" household.json > out
-  sed -n 's/^  //p' exchanges | diff - out
-}
+. "$(dirname "$0")/helpers.sh"
 
 # A shorter period applies to members and non-members alike.
-set_policy ''
+set_policy
 check <<'END'
 {"event":"set_grace_days","grace_days":2}
   {"result":"done"}
@@ -33,7 +23,7 @@ check <<'END'
 END
 
 # A longer one helps someone who has already been refused.
-set_policy ''
+set_policy
 check <<'END'
 {"event":"watch","date":"2027-03-01","member":"ann","device":"phone","network":"inn"}
   {"result":"verify","reason":"away_from_home","remedy":"get_travel_pass","grace_days_left":7}
@@ -56,7 +46,7 @@ check <<'END'
 END
 
 # It has to stay under the limit on verified days, and may be set to what it already is.
-set_policy ', "verified_days_per_year": 10'
+set_policy verified_days_per_year=10
 check <<'END'
 {"event":"watch","date":"2027-03-01","member":"ann","device":"phone","network":"inn"}
   {"result":"verify","reason":"away_from_home","remedy":"get_travel_pass","grace_days_left":7,"verified_days_left":10}
@@ -79,7 +69,7 @@ check <<'END'
 END
 
 # The latest number counts, and it may be 0.
-set_policy ''
+set_policy
 check <<'END'
 {"event":"set_grace_days","grace_days":20}
   {"result":"done"}
@@ -96,7 +86,7 @@ check <<'END'
 END
 
 # Ties, places and travel days stay as they were.
-set_policy ', "devices_per_member": 1'
+set_policy devices_per_member=1
 check <<'END'
 {"event":"watch","date":"2027-03-01","member":"ann","device":"tv","network":"elm"}
   {"result":"allow","basis":"home","travel_days_left":30}
@@ -117,7 +107,7 @@ check <<'END'
 END
 
 # A longer period helps a stranger too, on any device.
-set_policy ''
+set_policy
 check <<'END'
 {"event":"watch","date":"2027-03-01","member":"zed","device":"tv","network":"inn"}
   {"result":"verify","reason":"not_a_member","remedy":"ask_for_invitation","then":"get_travel_pass","grace_days_left":7}
@@ -148,7 +138,7 @@ check <<'END'
 END
 
 # Nor does it take back a date that's been verified, on that device.
-set_policy ', "verified_days_per_year": 10'
+set_policy verified_days_per_year=10
 check <<'END'
 {"event":"watch","date":"2027-03-01","member":"ann","device":"phone","network":"inn"}
   {"result":"verify","reason":"away_from_home","remedy":"get_travel_pass","grace_days_left":7,"verified_days_left":10}
@@ -172,13 +162,11 @@ END
 
 # A number that's negative, fractional or missing stops the run.
 for field in ',"grace_days":-1' ',"grace_days":1.5' ''; do
-  code=0
-  "$PROGRAM" household.json > out 2> err <<END || code=$?
+  expect_exit 1 "$PROGRAM" household.json <<END
 {"event":"set_grace_days","grace_days":5}
 {"event":"set_grace_days"$field}
 {"event":"watch","date":"2027-03-01","member":"ann","device":"phone","network":"inn"}
 END
-  [ "$code" = 1 ]
   echo '{"result":"done"}' | diff - out
   grep -q 'line 2: .*grace_days' err
 done

@@ -1,6 +1,7 @@
 #!/bin/sh
 # Fifty years of travel on twenty devices, with a new pass each day and an allowance of 30 days.
 set -eu
+. "$(dirname "$0")/helpers.sh"
 
 awk 'BEGIN {
   for (year = 2000; year < 2050; year++)
@@ -14,7 +15,7 @@ awk 'BEGIN {
       }
 }' > events
 
-"$PROGRAM" "$(dirname "$0")/../demo/household.json" events > out
+"$PROGRAM" "$demo/household.json" events > out
 
 # Each year has 30 travel days, then the date of the warning and 7 of grace, and then refusals.
 [ "$(grep -c '"allow"' out)" -eq $((50 * 20 * 30)) ]
@@ -23,8 +24,7 @@ awk 'BEGIN {
 
 # The same years with no passes. Every clock is wrong, each date has new devices, and every attempt
 # comes with a verification, under a limit of 100 verified days.
-sed 's/"grace_days": 7/&, "verified_days_per_year": 100/' "$(dirname "$0")/../demo/household.json" \
-  > household.json
+set_policy verified_days_per_year=100
 awk 'BEGIN {
   for (year = 2000; year < 2050; year++)
     for (month = 1; month <= 12; month++)
@@ -46,8 +46,7 @@ awk 'BEGIN {
 
 # The same years with five places. Each month forty new devices come home and then go away, and the
 # first is released afterward. Ties last ten days, so the other four give way in the next month.
-sed 's/"tie_days": 30/"tie_days": 10, "devices_per_member": 5/' \
-  "$(dirname "$0")/../demo/household.json" > household.json
+set_policy tie_days=10 devices_per_member=5
 awk 'BEGIN {
   for (year = 2000; year < 2050; year++)
     for (month = 1; month <= 12; month++) {
@@ -103,7 +102,7 @@ awk 'BEGIN {
       }
 }' > events
 
-"$PROGRAM" "$(dirname "$0")/../demo/household.json" events > out
+"$PROGRAM" "$demo/household.json" events > out
 
 [ "$(grep -c '"verify"' out)" -eq $((50 * 12 * 40 * (8 + 8))) ]
 [ "$(grep -c '"refuse"' out)" -eq $((50 * 12 * 40 * 12)) ]

@@ -1,16 +1,9 @@
 #!/bin/sh
 # Moves, and the remedies that are named once no travel days are left.
 set -eu
+. "$(dirname "$0")/helpers.sh"
 
-sed 's/"travel_days_per_year": 30/"travel_days_per_year": 0/' \
-  "$(dirname "$0")/../demo/household.json" > household.json
-
-# Each event is followed by its outcome, indented.
-check() {
-  cat > exchanges
-  grep -v '^ ' exchanges | "$PROGRAM" household.json > out
-  sed -n 's/^  //p' exchanges | diff - out
-}
+set_policy travel_days_per_year=0
 
 # A family that moved to a hotel is told to move back, and can. That starts the wait anew.
 check <<'END'

@@ -1,20 +1,10 @@
 #!/bin/sh
 # Ending an altered log with reset_warnings.
 set -eu
-demo=$(dirname "$0")/../demo
-
-# The demo's household, with this added to its policy.
-set_policy() { sed "s/\"grace_days\": 7/&$1/" "$demo/household.json" > household.json; }
-
-# Each event is followed by its outcome, indented.
-check() {
-  cat > exchanges
-  grep -v '^ ' exchanges | "$PROGRAM" household.json > out
-  sed -n 's/^  //p' exchanges | diff - out
-}
+. "$(dirname "$0")/helpers.sh"
 
 # Ann's phone was allowed on 2 March, so the warning that a new limit gives it was never shown.
-set_policy ', "devices_per_member": 1'
+set_policy devices_per_member=1
 check <<'END'
 {"event":"watch","date":"2027-03-01","member":"ann","device":"tv","network":"elm"}
   {"result":"allow","basis":"home","travel_days_left":30}
@@ -43,7 +33,7 @@ check <<'END'
 END
 
 # Days that were told of stay, and so do verified days.
-set_policy ', "verified_days_per_year": 8'
+set_policy verified_days_per_year=8
 check <<'END'
 {"event":"reset_warnings"}
   {"result":"done"}

@@ -1,18 +1,7 @@
 #!/bin/sh
 # Runs the demo through the built program, $PROGRAM, and checks its exit codes.
 set -eu
-demo=$(dirname "$0")/../demo
-
-expect_exit() {
-  expected_code=$1
-  shift
-  code=0
-  "$@" > out 2> err || code=$?
-  if [ "$code" != "$expected_code" ]; then
-    echo "$*: expected exit code $expected_code, but got $code: $(cat err)"
-    exit 1
-  fi
-}
+. "$(dirname "$0")/helpers.sh"
 
 expect_exit 0 "$PROGRAM" "$demo/household.json" "$demo/events.jsonl"
 diff "$demo/outcomes.jsonl" out

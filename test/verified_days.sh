@@ -1,21 +1,9 @@
 #!/bin/sh
 # A yearly limit on the dates on which a person may verify.
 set -eu
+. "$(dirname "$0")/helpers.sh"
 
-# The demo's household, with these days of grace and verified days.
-set_policy() {
-  sed "s/\"grace_days\": 7/\"grace_days\": $1, \"verified_days_per_year\": $2/" \
-    "$(dirname "$0")/../demo/household.json" > household.json
-}
-
-# Each event is followed by its outcome, indented.
-check() {
-  cat > exchanges
-  grep -v '^ ' exchanges | "$PROGRAM" household.json > out
-  sed -n 's/^  //p' exchanges | diff - out
-}
-
-set_policy 1 2
+set_policy grace_days=1 verified_days_per_year=2
 
 # Two devices on a date use one day. With none left, the grace period and the remedy remain.
 check <<'END'
@@ -82,7 +70,7 @@ check <<'END'
 END
 
 # A slow clock's verification is for today, so it uses today's verified day and today's grace.
-set_policy 7 10
+set_policy grace_days=7 verified_days_per_year=10
 check <<'END'
 {"event":"watch","date":"2027-01-05","member":"ann","device":"tv","network":"inn","today":"2027-01-06"}
   {"result":"verify","reason":"away_from_home","remedy":"get_travel_pass","grace_days_left":7,"verified_days_left":10}
@@ -98,11 +86,9 @@ END
 
 # A limit that doesn't cover one whole grace period is malformed.
 for limit in 7 0 -1; do
-  set_policy 7 $limit
-  code=0
+  set_policy grace_days=7 verified_days_per_year=$limit
   echo '{"event":"watch","date":"2027-05-01","member":"ann","device":"tv","network":"elm"}' |
-    "$PROGRAM" household.json > out 2> err || code=$?
-  [ "$code" = 1 ]
+    expect_exit 1 "$PROGRAM" household.json
   [ ! -s out ]
   grep -q 'verified_days_per_year.*more than grace_days' err
 done

@@ -1,13 +1,9 @@
 #!/bin/sh
 # Events with wrong dates, for which the service also gives today's.
 set -eu
+. "$(dirname "$0")/helpers.sh"
 
-# Each event is followed by its outcome, indented.
-check() {
-  cat > exchanges
-  grep -v '^ ' exchanges | "$PROGRAM" "$(dirname "$0")/../demo/household.json" > out
-  sed -n 's/^  //p' exchanges | diff - out
-}
+set_policy
 
 # Dates far ahead put off no refusal, and keep no device tied.
 check <<'END'
