@@ -30,6 +30,31 @@ check <<'END'
   {"result":"devices","tied":["phone","tablet"]}
 END
 
+# A late check-in clears just the warnings that its tie reaches, and a release doesn't change which.
+set_policy
+check <<'END'
+{"event":"invite","date":"2027-01-01","member":"kit","role":"child"}
+  {"result":"done"}
+{"event":"accept_invitation","date":"2027-01-01","member":"kit"}
+  {"result":"done"}
+{"event":"watch","date":"2027-03-31","member":"ann","device":"tv","network":"inn"}
+  {"result":"verify","reason":"away_from_home","remedy":"get_travel_pass","grace_days_left":7}
+{"event":"watch","date":"2027-04-01","member":"kit","device":"tv","network":"inn"}
+  {"result":"verify","reason":"away_from_home","remedy":"get_travel_pass","grace_days_left":7}
+{"event":"check_in","date":"2027-03-01","member":"ann","device":"tv","network":"elm"}
+  {"result":"at_home"}
+{"event":"record_verification","date":"2027-04-02","member":"ann","device":"tv"}
+  {"result":"rejected","reason":"nothing_to_verify"}
+{"event":"record_verification","date":"2027-04-02","member":"kit","device":"tv"}
+  {"result":"done"}
+{"event":"release_device","device":"tv"}
+  {"result":"done"}
+{"event":"watch","date":"2027-04-09","member":"ann","device":"tv","network":"inn"}
+  {"result":"verify","reason":"away_from_home","remedy":"get_travel_pass","grace_days_left":7}
+{"event":"watch","date":"2027-04-09","member":"kit","device":"tv","network":"inn"}
+  {"result":"refuse","reason":"away_from_home","remedy":"get_travel_pass","warned_on":"2027-04-01"}
+END
+
 # A member's places are for all their homes, and stay theirs when someone else renews the tie.
 set_policy devices_per_member=2
 check <<'END'

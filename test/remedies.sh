@@ -61,6 +61,32 @@ check <<'END'
   {"result":"rejected","reason":"moved_too_recently"}
 END
 
+# After a real move, following declare_move at the old home shuts the family out of its new one.
+check <<'END'
+{"event":"declare_move","date":"2027-01-01","network":"fir"}
+  {"result":"done"}
+{"event":"watch","date":"2027-02-01","member":"ann","device":"tv","network":"fir"}
+  {"result":"allow","basis":"home","travel_days_left":0}
+{"event":"invite","date":"2027-02-02","member":"ben","role":"adult"}
+  {"result":"done"}
+{"event":"watch","date":"2027-02-02","member":"ben","device":"pc","network":"elm"}
+  {"result":"verify","reason":"not_a_member","remedy":"accept_invitation","then":"declare_move","grace_days_left":7}
+{"event":"watch","date":"2027-02-02","member":"ann","device":"laptop","network":"elm"}
+  {"result":"verify","reason":"away_from_home","remedy":"declare_move","grace_days_left":7}
+{"event":"declare_move","date":"2027-02-02","network":"elm"}
+  {"result":"done"}
+{"event":"watch","date":"2027-03-03","member":"ann","device":"tv","network":"fir"}
+  {"result":"allow","basis":"tied_device","travel_days_left":0}
+{"event":"watch","date":"2027-03-04","member":"ann","device":"tv","network":"fir"}
+  {"result":"verify","reason":"away_from_home","remedy":"check_in_at_home","grace_days_left":7}
+{"event":"watch","date":"2027-05-02","member":"ann","device":"tv","network":"fir"}
+  {"result":"refuse","reason":"away_from_home","remedy":"check_in_at_home","warned_on":"2027-03-04"}
+{"event":"watch","date":"2027-05-03","member":"ann","device":"tv","network":"fir"}
+  {"result":"refuse","reason":"away_from_home","remedy":"declare_move","warned_on":"2027-03-04"}
+{"event":"declare_move","date":"2027-05-03","network":"fir"}
+  {"result":"done"}
+END
+
 # A home that has never been used counts as unused since the household's first event.
 check <<'END'
 {"event":"watch","date":"2027-01-01","member":"ann","device":"tv","network":"fir"}

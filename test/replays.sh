@@ -50,3 +50,28 @@ check <<'END'
 {"event":"watch","date":"2027-03-09","member":"ann","device":"phone","network":"inn"}
   {"result":"refuse","reason":"away_from_home","remedy":"get_travel_pass","warned_on":"2027-03-02"}
 END
+
+# After a reset, the new warning is shown even on a date that's verified. A late one isn't backdated.
+set_policy
+check <<'END'
+{"event":"watch","date":"2027-03-01","member":"ann","device":"phone","network":"inn"}
+  {"result":"verify","reason":"away_from_home","remedy":"get_travel_pass","grace_days_left":7}
+{"event":"record_verification","date":"2027-03-03","member":"ann","device":"phone"}
+  {"result":"done"}
+{"event":"watch","date":"2027-03-03","member":"ann","device":"phone","network":"inn"}
+  {"result":"allow","basis":"verified","travel_days_left":30}
+{"event":"reset_warnings"}
+  {"result":"done"}
+{"event":"watch","date":"2027-03-03","member":"ann","device":"phone","network":"inn"}
+  {"result":"verify","reason":"away_from_home","remedy":"get_travel_pass","grace_days_left":7}
+{"event":"watch","date":"2027-03-03","member":"ann","device":"phone","network":"inn"}
+  {"result":"allow","basis":"verified","travel_days_left":30}
+{"event":"watch","date":"2027-02-01","member":"ann","device":"tv","network":"inn"}
+  {"result":"verify","reason":"away_from_home","remedy":"get_travel_pass","grace_days_left":7}
+{"event":"watch","date":"2027-02-02","member":"ann","device":"tv","network":"inn"}
+  {"result":"verify","reason":"away_from_home","remedy":"get_travel_pass","grace_days_left":7}
+{"event":"watch","date":"2027-03-10","member":"ann","device":"tv","network":"inn"}
+  {"result":"verify","reason":"away_from_home","remedy":"get_travel_pass","grace_days_left":0}
+{"event":"watch","date":"2027-03-11","member":"ann","device":"tv","network":"inn"}
+  {"result":"refuse","reason":"away_from_home","remedy":"get_travel_pass","warned_on":"2027-03-03"}
+END

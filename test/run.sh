@@ -16,5 +16,9 @@ grep -q 'line 1' err
 expect_exit 2 "$PROGRAM" missing
 grep -q 'no such file or folder' err
 
+expect_exit 2 "$PROGRAM" "$demo/household.json" missing.jsonl
+[ ! -s out ]
+grep -qF missing.jsonl err
+
 expect_exit 0 "$PROGRAM" --help
 grep -q usage out
