@@ -48,7 +48,7 @@ test "given today's date, a clock that's ahead takes no place from a running tie
   expect plan.watch(Visit { ..ahead, today: day(30) }) is :allow(_)
   expect plan.tied_devices(day(30)) == ["tv"]
 
-  // NOTES.md asks the owner about this.
+  // Without `today` the date is believed, so the TV's tie seems to have run out.
   expect plan.check_in(ahead)
   expect plan.tied_devices(day(30)) == ["phone"]
 }
