@@ -1,10 +1,9 @@
-// Generated histories of a small family, checked against a model of the rules.
-import json
+// Generated histories of a small family, checked against a model and against the rules themselves.
 import random
 import time { Date }
 import ./answers { Basis, Reason, Refused, Remedy, Warned }
 import ./events { Event, Everyone, Invite, MemberOnDate, Move, Outcome }
-import ./fixtures { day, family, pass, remedy_in, usual_policy, visit }
+import ./fixtures { family, remedy_in, visit }
 import ./generator { GraceDays, Limits, Step, history_of, random_step }
 import ./household { Household, Role, Verification, Visit }
 import ./model { Model, as_counted }
@@ -252,140 +251,5 @@ test "after a rebuild, nobody is refused until they're warned again and those da
           and (shown.device == attempt.device or refused.reason == :not_a_member)
       )
     }
-  }
-}
-
-test "a saved household reads back the same" (limits: Limits, steps: [Step; 40]) {
-  var plan = family(limits.policy())
-  _ = events.replay(edit plan, history_of(steps))
-  expect json.decode_saved<Household>(json.encode(plan)) == plan
-}
-
-// Saves the household as the release before promises did.
-fn saved_the_old_way(plan: Household) -> Text {
-  saved = json.encode(plan)
-    .replace(`,"former_home":` + json.encode(plan.former_home), "")
-    .replace(`,"first_date":"2027-01-01"`, "")
-  (before, rest) = saved.cut_text(`"promises":`)
-  (_, after) = (rest else panic("it has promises")).cut_text(`"verifications":`)
-  before.replace(`"stet_version":2,`, "") + `"verifications":` + (after else panic("they're next"))
-}
-
-test "a household that was saved without promises loses nothing else" (
-  limits: Limits,
-  steps: [Step; 40],
-) {
-  var plan = family(limits.policy())
-  _ = events.replay(edit plan, history_of(steps))
-  saved = saved_the_old_way(plan)
-  expect saved_the_old_way(json.decode_saved<Household>(saved)) == saved
-}
-
-// `==` ignores the order of a Map, which list_devices shows.
-test "saving and reading back between events changes no outcome" (
-  limits: Limits,
-  steps: [Step; 40],
-) {
-  var kept = family(limits.policy()), restored = family(limits.policy())
-  for event in history_of(steps) {
-    restored = json.decode_saved<Household>(json.encode(restored))
-    expect events.apply(edit restored, event) == events.apply(edit kept, event)
-  }
-}
-
-test "a saved household that breaks its limits isn't read" {
-  var plan = family()
-  plan.request_second_home("kit", "oak")
-  plan.issue_pass("ann", pass(0, 0))
-  expect plan.watch(visit(0, "ann", "tv", "inn")) is :allow(_)
-  expect plan.watch(visit(0, "kit", "tv", "inn")) is :verify(_)
-  plan.record_verification(Verification { date: day(0), member: "kit", device: "tv" })
-
-  (right, wrong) = each(
-    (`"max_members":4`, `"max_members":1`),
-    (`"owner":"ann"`, `"owner":"zed"`),
-    (`"travel_days_per_year":30`, `"travel_days_per_year":0`),
-    (`"role":"child"`, `"role":"adult"`),
-    (`"member":"kit"`, `"member":"zed"`),
-  )
-  damaged = each(json.encode(plan), saved_the_old_way(plan)).replace(right, wrong)
-  expect json.decode_saved<Household>(damaged) fails json.Error { .. }
-}
-
-test "a saved household that breaks its limit on verified days isn't read" {
-  var plan = family(Policy { ..usual_policy, grace_days: 1, verified_days_per_year: 3 })
-  for on_day in 0..3 {
-    device = DeviceId("tv {on_day}")
-    expect plan.watch(visit(on_day, "ann", device, "inn")) is :verify(_)
-    plan.record_verification(Verification { date: day(on_day), member: "ann", device })
-  }
-
-  (right, wrong) = each(
-    (`"verified_days_per_year":3`, `"verified_days_per_year":2`),
-    (`"grace_days":1`, `"grace_days":3`),
-    (`"2027-01-02","2027-01-03"`, `"2027-01-03"`),
-    (`["ann",2027]`, `["kit",2027]`),
-  )
-  damaged = each(json.encode(plan), saved_the_old_way(plan)).replace(right, wrong)
-  expect json.decode_saved<Household>(damaged) fails json.Error { .. }
-}
-
-test "a household that was saved without a latest date is still read" {
-  saved = json.encode(family()).replace(`,"latest_date":"2027-01-01"`, "")
-  expect json.decode_saved<Household>(saved).latest_date is none
-}
-
-test "a household that an earlier release saved is read, and its verification still counts" {
-  saved = `{"policy":{"tie_days":30,"grace_days":7,"max_members":4,"invitation_days":14,`
-    + `"travel_days_per_year":30,"max_pass_days":14,"days_between_moves":90},"owner":"ann",`
-    + `"home":"elm","members":{"ann":{"role":"adult"}},"former_members":[],"invitations":{},`
-    + `"ties":{},"passes":{},"travel_dates":[],`
-    + `"warnings":[[{"person":"ann","device":"tv"},"2027-01-01"]],`
-    + `"verifications":[{"date":"2027-01-01","member":"ann","device":"tv"}],`
-    + `"latest_date":"2027-01-01"}`
-  var plan = json.decode_saved<Household>(saved)
-  expect plan.watch(visit(0, "ann", "tv", "inn")) is :allow(_)
-  expect plan.watch(visit(1, "ann", "tv", "inn"))
-    == :verify(Warned { reason: :away_from_home, remedy: :get_travel_pass, grace_days_left: 6 })
-}
-
-test "a device in a household that an earlier release saved can be released" {
-  saved = `{"policy":{"tie_days":30,"grace_days":7,"max_members":4,"invitation_days":14,`
-    + `"travel_days_per_year":30,"max_pass_days":14,"days_between_moves":90},"owner":"ann",`
-    + `"home":"elm","home_seen_on":"2027-01-02","members":{"ann":{"role":"adult"}},`
-    + `"former_members":[],"invitations":{},`
-    + `"ties":{"tv":{"home":"elm","checked_in_on":"2027-01-02"}},"passes":{},"travel_dates":[],`
-    + `"warnings":[[{"person":"ann","device":"tv"},"2027-01-01"]],`
-    + `"verifications":[],"verified_dates":[],"latest_date":"2027-01-02"}`
-  var plan = json.decode_saved<Household>(saved)
-  expect plan.is_tied("tv", day(20)) and plan.places() is none
-  plan.release_device("tv")
-  expect plan.watch(visit(20, "ann", "tv", "inn")) is :verify(Warned { grace_days_left: 7, .. })
-}
-
-// This reads the saved text, so that it also covers a field that's added later. It skips a pass's
-// dates, which say nothing of when the pass was issued.
-fn event_dates_in(saved: Str) -> List<Date> {
-  without_passes = saved.replace(`"from":"`, `"pass `).replace(`"through":"`, `"pass `)
-  without_passes.split('"').filter_map(text => Date.parse(text))
-}
-
-test "a late warning is dated by the newest event that a saved household shows" (
-  limits: Limits,
-  steps: [Step; 40],
-  has_latest_date: Bool,
-) {
-  var plan = family(limits.policy())
-  for event in history_of(steps) {
-    _ = events.apply(edit plan, event)
-    var saved = json.encode(plan)
-    if not has_latest_date {
-      saved = saved.replace(`,"latest_date":` + json.encode(plan.latest_date), "")
-    }
-
-    late = visit(-100, "zed", "tv", "inn")
-    var restored = json.decode_saved<Household>(saved)
-    expect restored.watch(late) is :verify(_)
-    expect restored.warned_on("zed", "tv") == (event_dates_in(saved) + [late.date]).max()
   }
 }

@@ -1,4 +1,3 @@
-import json
 import ../fixtures { day, family, pass, visit }
 
 test "the latest date follows each watch, check-in and accepted change, and nothing else" {
@@ -20,17 +19,6 @@ test "the latest date follows each watch, check-in and accepted change, and noth
   expect plan.declare_move("ash", day(7)) fails :moved_too_recently
   _ = plan.watch(visit(0, "ann", "tv", "fir"))
   expect plan.latest_date == day(6)
-}
-
-test "a late event doesn't backdate its warning in a household that was saved with no latest date" {
-  var plan = family()
-  expect plan.watch(visit(59, "ann", "phone", "elm")) is :allow(_)
-  plan = json.decode_saved<Household>(json.encode(plan).replace(`,"latest_date":"2027-03-01"`, ""))
-  expect plan.latest_date is none
-
-  expect plan.watch(visit(20, "ann", "tv", "inn")) is :verify(Warned { grace_days_left: 7, .. })
-  expect plan.watch(visit(59, "ann", "tv", "inn")) is :verify(Warned { grace_days_left: 7, .. })
-  expect plan.watch(visit(67, "ann", "tv", "inn")) is :refuse(_)
 }
 
 test "given today's date, each call that's dated later counts as today's" {

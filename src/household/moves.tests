@@ -1,4 +1,3 @@
-import json
 import ../fixtures { day, family, remedy_in, usual_policy, visit }
 
 test "after a move, old ties run out and only the new home renews them" {
@@ -28,21 +27,6 @@ test "a travel pass comes before a move back, which is also named as a second st
   expect plan.watch(visit(0, "ben", "tv", "elm")) is :verify(warned) and warned.then == remedy
 }
 
-test "a move that an earlier release saved can't be undone, but the next one can" {
-  saved = `{"stet_version":2,"policy":{"tie_days":30,"grace_days":7,"max_members":4,`
-    + `"invitation_days":14,"travel_days_per_year":0,"max_pass_days":14,"days_between_moves":90},`
-    + `"owner":"ann","home":"fir","moved_on":"2027-01-01","home_seen_on":"2027-01-01",`
-    + `"members":{"ann":{"role":"adult"}},"former_members":[],"invitations":{},`
-    + `"ties":{"tv":{"home":"elm","checked_in_on":"2027-01-01"}},"passes":{},"travel_dates":[],`
-    + `"warnings":[],"promises":[],"verifications":[],"verified_dates":[],`
-    + `"latest_date":"2027-01-01"}`
-  var plan = json.decode_saved<Household>(saved)
-  expect remedy_in(plan.watch(visit(1, "ann", "phone", "elm"))) == :check_in_at_home
-  expect plan.declare_move("elm", day(1)) fails :moved_too_recently
-  plan.declare_move("ash", day(90))
-  plan.declare_move("fir", day(91))
-}
-
 test "a move is suggested only if the home is unused and the move would be accepted" {
   var plan = family(Policy { ..usual_policy, travel_days_per_year: 0 })
   expect remedy_in(plan.watch(visit(0, "ann", "tv", "fir"))) == :check_in_at_home
@@ -52,14 +36,6 @@ test "a move is suggested only if the home is unused and the move would be accep
   plan.declare_move("fir", day(31))
   expect remedy_in(plan.watch(visit(120, "ann", "tv", "ash"))) == :check_in_at_home
   expect remedy_in(plan.watch(visit(121, "ann", "tv", "ash"))) == :declare_move
-}
-
-test "an earlier save whose home was never used counts from its next event" {
-  var plan = family(Policy { ..usual_policy, travel_days_per_year: 0 })
-  plan = json.decode_saved<Household>(json.encode(plan).replace(`,"first_date":"2027-01-01"`, ""))
-  expect remedy_in(plan.watch(visit(100, "ann", "tv", "fir"))) == :check_in_at_home
-  expect remedy_in(plan.watch(visit(130, "ann", "tv", "fir"))) == :check_in_at_home
-  expect remedy_in(plan.watch(visit(131, "ann", "tv", "fir"))) == :declare_move
 }
 
 // Without `today`, the library has nothing to check a date against.

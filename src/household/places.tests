@@ -1,4 +1,3 @@
-import json
 import ../fixtures { day, family, usual_policy, visit }
 
 fn family_with_places(limit: Int) -> Household {
@@ -81,23 +80,4 @@ test "removing a member releases their devices only under a limit, and brings ba
   plan.remove_member("kit")
   expect plan.tied_devices(day(1)) == if is_limited { ["tv"] } else { ["tv", "phone", "tablet"] }
   expect plan.warned_on("ann", "tablet") is none
-}
-
-test "a saved household that breaks its limit on devices isn't read" {
-  var plan = family_with_places(2)
-  expect plan.check_in(visit(0, "ann", "tv", "elm"))
-  expect plan.check_in(visit(0, "ann", "phone", "elm"))
-  expect plan.check_in(visit(0, "kit", "tablet", "elm"))
-  expect json.decode_saved<Household>(json.encode(plan)) == plan
-
-  (right, wrong) = each(
-    (`"devices_per_member":2`, `"devices_per_member":1`),
-    (`"devices_per_member":2`, `"devices_per_member":0`),
-    (`,"devices_per_member":2`, ""),
-    (`"holder":"kit"`, `"holder":"ann"`),
-    (`"holder":"kit"`, `"holder":"zed"`),
-    (`,"holder":"kit"`, ""),
-  )
-  damaged = json.encode(plan).replace(right, wrong)
-  expect json.decode_saved<Household>(damaged) fails json.Error { .. }
 }

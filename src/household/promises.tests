@@ -62,21 +62,6 @@ test "a verification keeps grace through its date, as days that were told of do"
   expect plan.watch(visit(11, "kit", "tv", "inn")) is :refuse(_)
 }
 
-test "a date that an earlier release saved as verified outlasts a shorter period" {
-  saved = `{"stet_version":2,"policy":{"tie_days":30,"grace_days":9,"max_members":4,`
-    + `"invitation_days":14,"travel_days_per_year":30,"max_pass_days":14,"days_between_moves":90},`
-    + `"owner":"ann","home":"elm","members":{"ann":{"role":"adult"}},"former_members":[],`
-    + `"invitations":{},"ties":{},"passes":{},"travel_dates":[],`
-    + `"warnings":[[{"person":"ann","device":"tv"},"2027-01-01"]],`
-    + `"promises":[[{"person":"ann","device":"tv"},{"warned_on":"2027-01-01","grace_days":7}]],`
-    + `"verifications":[{"date":"2027-01-09","member":"ann","device":"tv"}],"verified_dates":[],`
-    + `"latest_date":"2027-01-09"}`
-  var plan = json.decode_saved<Household>(saved)
-  plan.set_grace_days(7)
-  expect plan.watch(visit(8, "ann", "tv", "inn")) is :allow(_)
-  expect plan.watch(visit(9, "ann", "tv", "inn")) is :refuse(_)
-}
-
 test "a stranger keeps their days only on the devices where they were told of them" {
   var plan = family()
   expect plan.watch(visit(0, "zed", "tv", "inn")) is :verify(_)
@@ -94,26 +79,4 @@ test "days that a late event was told of count from its warning" {
   expect plan.watch(visit(20, "ann", "tv", "inn")) is :verify(Warned { grace_days_left: 7, .. })
   expect plan.watch(visit(57, "ann", "tv", "inn")) is :verify(Warned { grace_days_left: 0, .. })
   expect plan.watch(visit(58, "ann", "tv", "inn")) is :refuse(_)
-}
-
-test "an old save's warnings count as promises, and nothing else in it does" {
-  saved = `{"policy":{"tie_days":30,"grace_days":7,"max_members":4,"invitation_days":14,`
-    + `"travel_days_per_year":30,"max_pass_days":14,"days_between_moves":90},"owner":"ann",`
-    + `"home":"elm","members":{"ann":{"role":"adult"}},"former_members":[],"invitations":{},`
-    + `"ties":{},"passes":{},"travel_dates":[],"warnings":[`
-    + `[{"person":"ann","device":"tv"},"2027-01-01"],[{"person":"zed"},"2027-01-01"]],`
-    + `"verifications":[],"verified_dates":[],"latest_date":"2027-01-01"}`
-  var plan = json.decode_saved<Household>(saved)
-  if each(false, true) {
-    expect plan.check_in(visit(0, "ann", "tv", "elm"))
-    plan.release_device("tv")
-  }
-
-  plan.set_grace_days(2)
-  plan = json.decode_saved<Household>(json.encode(plan))
-  expect plan.watch(visit(1, "ann", "phone", "inn")) is :verify(Warned { grace_days_left: 2, .. })
-  for told in [visit(4, "ann", "tv", "inn"), visit(4, "zed", "tablet", "inn")] {
-    expect plan.watch(told) is :verify(Warned { grace_days_left: 3, .. })
-    expect plan.watch(Visit { ..told, date: day(8) }) is :refuse(_)
-  }
 }

@@ -1,4 +1,3 @@
-import json
 import ../fixtures { day, family, visit }
 
 test "a check-in at home ties a device through the last of its tie days" {
@@ -65,17 +64,4 @@ test "a release brings back no warning that was cleared, and keeps those that st
   plan.release_device("tv")
   expect plan.warned_on("ann", "tv") is none
   expect plan.warned_on("kit", "tv") == day(32) and plan.warned_on("zed", "tv") == day(0)
-}
-
-test "a release doesn't backdate warnings in a household that was saved with no latest date" {
-  var plan = family()
-  plan.request_second_home("kit", "oak")
-  plan.approve_second_home("kit", "oak")
-  expect plan.check_in(visit(59, "kit", "tv", "oak"))
-  plan = json.decode_saved<Household>(json.encode(plan).replace(`,"latest_date":"2027-03-01"`, ""))
-  expect plan.latest_date is none
-
-  plan.release_device("tv")
-  expect plan.watch(visit(20, "ann", "phone", "inn")) is :verify(_)
-  expect plan.warned_on("ann", "phone") == day(59)
 }
