@@ -18,10 +18,10 @@ import ./policy { Policy }
 import ./rejections { Rejection }
 
 part household/dates
+part household/grace
 part household/members
 part household/moves
 part household/places
-part household/promises
 part household/remedies
 part household/saved
 part household/second_homes

@@ -37,7 +37,7 @@ pub spec fn Household.has_nothing_after(self, day: Date) -> Bool {
     and (every _, invitation in @invitations { invitation.sent_on <= day })
     and (every _, tie in @ties { tie.checked_in_on <= day })
     and (every _, date in @warnings { date <= day })
-    and (every _, promise in @promises { promise.warned_on <= day })
+    and (every _, promise in @promises { promise.from <= day })
     and (every passed in @verifications { passed.date <= day })
     and (every _, dates in @travel_dates {
       every date in dates { date <= day }
@@ -71,7 +71,7 @@ fn Household.newest_date_on_record(self) -> Date? {
   dates.append(@invitations.map((_, invitation) => invitation.sent_on))
   dates.append(@ties.map((_, tie) => tie.checked_in_on))
   dates.append(@warnings.values())
-  dates.append(@promises.map((_, promise) => promise.warned_on))
+  dates.append(@promises.map((_, promise) => promise.from))
   dates.append(@verifications.map(passed => passed.date))
   for _, spent in @travel_dates {
     invariant every day: Date {

@@ -79,6 +79,15 @@ fn Household.remedy_for(self, member: Member, visit: Visit) -> Remedy {
   if @has_room_for(visit) { :check_in_at_home } else { :release_device }
 }
 
+// Returns the step that has to follow this remedy, or none if the remedy is enough.
+fn Household.step_after(self, remedy: Remedy, visit: Visit) -> Remedy? {
+  match remedy {
+    :accept_invitation | :ask_for_invitation => @remedy_after_joining(visit)
+    :release_device => :check_in_at_home
+    else => none
+  }
+}
+
 // Returns none if joining would be enough.
 fn Household.remedy_after_joining(self, visit: Visit) -> Remedy? {
   if visit.network == @home or @is_tied(visit.device, visit.date) { return none }

@@ -60,12 +60,12 @@ pub HouseholdV1 is Json
 // promise has no device either, and covers them all.
 fn HouseholdV1.upgraded(take self) -> Household {
   claim every addressee, warned_on in @warnings {
-    result.promises.get(addressee) == Promise { warned_on, grace_days: @policy.grace_days }
+    result.promises.get(addressee) == Promise { from: warned_on, days: @policy.grace_days }
   }
 
   var promises = Map<Addressee, Promise>()
   for addressee, warned_on in @warnings {
-    promises[addressee] = Promise { warned_on, grace_days: @policy.grace_days }
+    promises[addressee] = Promise { from: warned_on, days: @policy.grace_days }
   }
 
   Household {

@@ -1,4 +1,4 @@
-// Warnings, and the grace periods that they start.
+// Who stands warned, and what clears a warning. grace.stet counts the days that follow one.
 part of household
 
 // Whom a warning is for. A member is warned about each device. Anyone else is warned once, with no
@@ -16,6 +16,13 @@ pub fn Household.warned_on(self, person: MemberId, device: DeviceId) -> Date? {
   // The device wasn't tied when a member was warned. If its tie now reaches that date, it has been
   // home since, and the member is owed a new warning.
   if @is_member(person) and @is_tied(device, date) { none } else { date }
+}
+
+// Records a new warning for this viewer, and returns its date.
+fn Household.warn(edit self, visit: Visit) -> Date {
+  date = @date_reached(visit.date)
+  @warnings[@addressee(visit.member, visit.device)] = date
+  date
 }
 
 spec fn Household.has_same_warnings(self, before: Household) -> Bool {
@@ -98,43 +105,4 @@ pub fn Household.reset_warnings(edit self) {
   claim identical(self, Household { ..old self, warnings: @warnings })
 
   @warnings = Map()
-}
-
-pub spec fn Household.differs_only_in_policy(self, before: Household) -> Bool {
-  identical(self, Household { ..before, policy: @policy })
-}
-
-// Gives everyone a new grace period, which also counts from the warnings that already stand. A
-// shorter one takes back no day that a viewer has been told of or has verified for on a device.
-pub fn Household.set_grace_days(edit self, grace_days: Size) fails Rejection {
-  // Policy's own check on its limit never has to stop the program.
-  claim never panics
-  claim fails == ((old @policy).verified_days_per_year is some(limit) and grace_days >= limit)
-
-  // Nothing else changes: no tie, place, travel day, verified day, warning or promise.
-  claim if succeeds {
-    identical(self, Household { ..old self, policy: Policy { ..old @policy, grace_days } })
-  }
-
-  if @policy.verified_days_per_year is some(limit) and grace_days >= limit {
-    fail Rejection.grace_too_long
-  }
-
-  @policy = Policy { ..@policy, grace_days }
-}
-
-// Returns none once the grace period has ended. An attempt that's dated before the warning is
-// late, so it isn't told of more days than the warning gave.
-fn Household.grace_days_left(
-  self,
-  person: MemberId,
-  device: DeviceId,
-  warned_on: Date,
-  date: Date,
-) -> Int? {
-  days_left = @grace_period(person, device, warned_on) - max(time.days_between(warned_on, date), 0)
-  if days_left >= 0 { return days_left }
-
-  // A verification that an earlier release saved has no promise to keep its date.
-  if @verifications.has(Verified { date, member: person, device }) { 0 } else { none }
 }

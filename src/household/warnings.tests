@@ -75,28 +75,3 @@ test "a date far ahead is believed, so it puts off new refusals but not those al
   expect plan.watch(visit(9007, "ann", "phone", "inn")) is :verify(_)
   expect plan.watch(visit(9008, "ann", "phone", "inn")) is :refuse(_)
 }
-
-test "a new grace period changes nothing else, and one that's too long changes nothing" {
-  var plan = family(Policy { ..usual_policy, verified_days_per_year: 10, devices_per_member: 1 })
-  expect plan.check_in(visit(0, "ann", "tv", "elm"))
-  expect plan.watch(visit(0, "ann", "phone", "inn")) is :verify(_)
-  plan.record_verification(Verification { date: day(0), member: "ann", device: "phone" })
-
-  before = copy plan
-  expect plan.set_grace_days(each(10, 11)) fails :grace_too_long
-  expect plan == before
-
-  grace_days = each(0, 7, 9)
-  plan.set_grace_days(grace_days)
-  expect plan == Household { ..before, policy: Policy { ..before.policy, grace_days } }
-}
-
-test "the longest grace period outlasts the calendar, and can't be taken back once it's told of" {
-  var plan = family()
-  plan.set_grace_days(1 << 56)
-  attempt = Visit { ..visit(0, "ann", "tv", "inn"), date: Date { year: 0, month: 1, day: 1 } }
-  expect plan.watch(attempt) is :verify(warned) and warned.grace_days_left == 1 << 56
-  plan.set_grace_days(0)
-  expect plan.watch(Visit { ..attempt, date: Date { year: 9999, month: 12, day: 31 } })
-    is :verify(_)
-}

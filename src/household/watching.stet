@@ -195,33 +195,21 @@ fn Household.challenge(edit self, visit: Visit) -> Answer {
 
   reason = @reason(visit)
   remedy = @remedy(visit)
-  then: Remedy? = match remedy {
-    :accept_invitation | :ask_for_invitation => @remedy_after_joining(visit)
-    :release_device => :check_in_at_home
-    else => none
-  }
+  then = @step_after(remedy, visit)
 
-  verified_days_left = @verified_days_left(visit.member, visit.date)
-  warned_on = @warned_on(visit.member, visit.device) else {
-    date = @date_reached(visit.date)
-    @warnings[@addressee(visit.member, visit.device)] = date
-    @promise_grace(visit.member, visit.device, date, @policy.grace_days)
-    return :verify(Warned {
-      reason,
-      remedy,
-      then,
-      grace_days_left: @grace_period(visit.member, visit.device, date),
-      verified_days_left,
-    })
-  }
-
-  grace_days_left = @grace_days_left(visit.member, visit.device, warned_on, visit.date)
+  Visit { date, member, device, .. } = visit
+  earlier_warning = @warned_on(member, device)
+  warned_on = earlier_warning else @warn(visit)
+  grace_days_left = @grace_days_left(member, device, warned_on, date)
     else return :refuse(Refused { reason, remedy, then, warned_on })
 
-  verification = Verified { date: visit.date, member: visit.member, device: visit.device }
-  if @verifications.has(verification) { return @allow(visit, :verified) }
+  // A new warning has to be shown, even to someone who has already verified for this date.
+  if earlier_warning is not none and @verifications.has(Verified { date, member, device }) {
+    return @allow(visit, :verified)
+  }
 
-  @promise_grace(visit.member, visit.device, warned_on, @policy.grace_days)
+  @promise_grace(member, device, warned_on, @policy.grace_days)
+  verified_days_left = @verified_days_left(member, date)
   :verify(Warned { reason, remedy, then, grace_days_left, verified_days_left })
 }
 
