@@ -45,11 +45,11 @@ pub type Household {
   pub readonly passes: Map<MemberId, List<Pass>> = Map(),
   pub readonly travel_dates: Map<(MemberId, Year), Set<Date>> = Map(),
   pub readonly warnings: Map<Addressee, Date> = Map(),
-  promises: Map<Addressee, Promise> = Map(),  // One with no device is from an old save.
+  promises: Map<Addressee, Promise> = Map(),
   verifications: Set<Verified> = Set(),
   verified_dates: Map<(MemberId, Year), Set<Date>> = Map(),  // Kept only if there's a limit.
   pub readonly latest_date: Date? = none,  // Of any watch, check-in or accepted change.
-  first_date: Date? = none,  // Of the first of those to arrive. An earlier save takes its next.
+  first_date: Date? = none,  // Of the first of those to arrive.
 }
   claim @members.has(@owner) and @members.size <= @policy.max_members
 
@@ -197,6 +197,7 @@ pub type Household {
   }
 
 // A service can save a household between calls. Reading one back checks the limits above.
+// household/saved.stet says how an earlier release's save differs.
 pub Household is Json {
   is_saved = true
   version = 2

@@ -57,33 +57,8 @@ fn Household.date_reached(self, date: Date) -> Date {
     if @has_nothing_after(day) and date <= day { result <= day }
   }
 
-  latest = @latest_date else @newest_date_on_record() else return date
+  latest = @latest_known_date() else return date
   if time.days_between(date, latest) > 0 { latest } else { date }
-}
-
-// Stands in for the latest date, in a household that was saved without one.
-fn Household.newest_date_on_record(self) -> Date? {
-  claim every day: Date {
-    if @has_nothing_after(day) { is_by(result, day) }
-  }
-
-  var dates = [@first_date, @moved_on, @home_seen_on].filter_map(date => date)
-  dates.append(@invitations.map((_, invitation) => invitation.sent_on))
-  dates.append(@ties.map((_, tie) => tie.checked_in_on))
-  dates.append(@warnings.values())
-  dates.append(@promises.map((_, promise) => promise.from))
-  dates.append(@verifications.map(passed => passed.date))
-  for _, spent in @travel_dates {
-    invariant every day: Date {
-      if @has_nothing_after(day) {
-        every date in dates { date <= day }
-      }
-    }
-
-    dates.append(spent.keys())
-  }
-
-  dates.max()
 }
 
 fn Household.note_date(edit self, date: Date) {

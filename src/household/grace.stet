@@ -1,5 +1,6 @@
 // How long a warned viewer has before they're refused. That's the policy's grace period, or longer
-// if they were promised more before it was shortened.
+// if they were promised more before it was shortened. saved.stet has what stands in for the
+// promises that an earlier release didn't record.
 part of household
 
 // Grace lasts for at least `days` after `from`. A `verify` answer promises the grace period from
@@ -25,14 +26,13 @@ fn Household.grace_days_left(
   days_left = @grace_period(person, device, warned_on) - max(time.days_between(warned_on, date), 0)
   if days_left >= 0 { return days_left }
 
-  // A verification that an earlier release saved has no promise to keep its date.
-  if @verifications.has(Verified { date, member: person, device }) { 0 } else { none }
+  if @is_kept_by_verification(person, device, date) { 0 } else { none }
 }
 
 // How many days of grace follow this warning, for this person on this device.
 fn Household.grace_period(self, person: MemberId, device: DeviceId, warned_on: Date) -> Int {
   on_this_device = @promised_days(Addressee { person, device }, warned_on)
-  on_any_device = @promised_days(Addressee { person, device: none }, warned_on)
+  on_any_device = @promised_on_any_device(person, warned_on)
   max(@policy.grace_days, max(on_this_device else 0, on_any_device else 0))
 }
 

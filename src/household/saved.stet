@@ -1,7 +1,57 @@
-// Households that were saved before a grace period could change, and so with no record of promises.
+// What earlier releases' saves lack, and what stands in for it.
+//
+// A save may lack               What stands in for it
+// `promises` (version 1)        A promise for each of its warnings, which `upgraded` makes.
+// a non-member's devices        One promise for all of them, which `promised_on_any_device` finds.
+// a verification's promise      The verification, for its own date: `is_kept_by_verification`.
+// `latest_date`                 The newest date in its records: `latest_known_date`.
+// `first_date`                  The date of its next event, as in a new household.
+// `former_home`                 Nothing, so its last move can't be undone.
+// `verified_dates`, `holder`    Nothing is needed, since its policy doesn't have those limits.
+//
+// Only the first is filled in as a save is read. The others can last through later saves, so the
+// rules call the functions below.
 part of household
 
-// Household as it was then.
+// Like `promised_days`, for the promise that `upgraded` makes of a non-member's warning. Every
+// other promise names a device.
+fn Household.promised_on_any_device(self, person: MemberId, date: Date) -> Int? {
+  @promised_days(Addressee { person, device: none }, date)
+}
+
+// A verification that was saved without its promise still keeps its own date in grace.
+fn Household.is_kept_by_verification(self, person: MemberId, device: DeviceId, date: Date) -> Bool {
+  @verifications.has(Verified { date, member: person, device })
+}
+
+fn Household.latest_known_date(self) -> Date? { @latest_date else @newest_date_on_record() }
+
+// Passes are left out, since they may be for the future.
+fn Household.newest_date_on_record(self) -> Date? {
+  claim every day: Date {
+    if @has_nothing_after(day) { is_by(result, day) }
+  }
+
+  var dates = [@first_date, @moved_on, @home_seen_on].filter_map(date => date)
+  dates.append(@invitations.map((_, invitation) => invitation.sent_on))
+  dates.append(@ties.map((_, tie) => tie.checked_in_on))
+  dates.append(@warnings.values())
+  dates.append(@promises.map((_, promise) => promise.from))
+  dates.append(@verifications.map(passed => passed.date))
+  for _, spent in @travel_dates {
+    invariant every day: Date {
+      if @has_nothing_after(day) {
+        every date in dates { date <= day }
+      }
+    }
+
+    dates.append(spent.keys())
+  }
+
+  dates.max()
+}
+
+// Household as it was saved before a grace period could change.
 type HouseholdV1 {
   policy: Policy,
   owner: MemberId,

@@ -156,8 +156,7 @@ pub fn Household.release_device(edit self, device: DeviceId) fails Rejection {
 
   if not @ties.has(device) { fail Rejection.unknown_device }
 
-  // If the household was saved without a latest date, this tie may be the only record of it.
-  @latest_date = @latest_date else @newest_date_on_record()
+  @latest_date = @latest_known_date()  // This tie may be the only record of it.
   @release(device)
 }
 
