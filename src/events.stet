@@ -5,7 +5,7 @@ pub module
 import json { Json }
 import time { Date }
 import ./answers { Allowed, Answer }
-import ./household { Household, Pass, Place, Role, Verification, Visit, counted_date }
+import ./household { Household, Pass, Place, Role, Verification, Visit, counted_date, verified_on }
 import ./names { DeviceId, MemberId, Network }
 import ./policy { Policy }
 import ./rejections { Rejection }
@@ -77,7 +77,7 @@ pub fn apply(edit plan: Household, event: Event) -> Outcome {
     :watch(visit) => return :answered(plan.watch(visit))
     :check_in(visit) => {
       if not plan.check_in(visit) { return :checked_in(false) }
-      return if plan.ties.has(visit.device) { :checked_in(true) } else { :checked_in_untied }
+      return if plan.was_left_untied(visit.device) { :checked_in_untied } else { :checked_in(true) }
     }
     :list_devices(on) => return :devices(plan.tied_devices(on.date), plan.places())
     :release_device(released) => plan.release_device(released.device)

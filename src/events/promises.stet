@@ -15,9 +15,13 @@ spec fn assurance(event: Event, outcome: Outcome) -> Assurance? {
     }
   }
 
-  if event is :record_verification(Verification { date, member, device, today })
-      and outcome is :done {
-    return Assurance { member, device, date: today else date, days_left: 0 }
+  if event is :record_verification(passed) and outcome is :done {
+    return Assurance {
+      member: passed.member,
+      device: passed.device,
+      date: verified_on(passed),
+      days_left: 0,
+    }
   }
 
   none

@@ -4,7 +4,7 @@ part of events
 
 spec fn has_on_record(plan: Household, event: Event, outcome: Outcome) -> Bool {
   :record_verification(passed) = event else return true
-  outcome is not :done or plan.has_verified_on(passed.member, passed.today else passed.date)
+  outcome is not :done or plan.has_verified_on(passed.member, verified_on(passed))
 }
 
 spec fn keeps_verifications(

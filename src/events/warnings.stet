@@ -14,7 +14,7 @@ spec fn date_of(event: Event, outcome: Outcome) -> Date? {
     :invite(invite) => counted_date(invite.date, invite.today)
     :accept_invitation(reply) => counted_date(reply.date, reply.today)
     :declare_move(move) => counted_date(move.date, move.today)
-    :record_verification(verification) => verification.today else verification.date
+    :record_verification(verification) => verified_on(verification)
     else => none
   }
 }

@@ -134,6 +134,11 @@ pub fn Household.check_in(edit self, visit: Visit) -> Bool {
   true
 }
 
+// For a device that has just been used at a home, true if there was no place for it.
+internal fn Household.was_left_untied(self, device: DeviceId) -> Bool {
+  @policy.devices_per_member is not none and not @ties.has(device)
+}
+
 // Unties a device, such as one that has been sold, until it's tied again at a home.
 pub fn Household.release_device(edit self, device: DeviceId) fails Rejection {
   claim succeeds == (old @ties).has(device)

@@ -6,6 +6,11 @@ pub data Verification { date: Date, member: MemberId, device: DeviceId, today: D
 // What's kept of a verification. It has no `today`, so that a watch finds it whenever it arrived.
 data Verified { date: Date, member: MemberId, device: DeviceId }
 
+// The date that a verification counts as.
+internal spec fn verified_on(verification: Verification) -> Date {
+  verification.today else verification.date
+}
+
 pub spec fn Household.has_verified(self, visit: Visit) -> Bool {
   @verifications.has(Verified { date: visit.date, member: visit.member, device: visit.device })
 }
@@ -48,7 +53,7 @@ fn Household.verified_days_left(self, person: MemberId, date: Date) -> Int? {
 // that date. It doesn't extend the grace period, but keeps it from being cut to end before then. A
 // removed member may use their grace period in this way too, but a stranger may not.
 pub fn Household.record_verification(edit self, verification: Verification) fails Rejection {
-  spec day = verification.today else verification.date
+  spec day = verified_on(verification)
   spec person = verification.member
 
   // Verifying is open for the whole grace period to anyone who has ever joined, while they have a

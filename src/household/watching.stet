@@ -214,11 +214,11 @@ fn Household.challenge(edit self, visit: Visit) -> Answer {
 }
 
 fn Household.allow(self, visit: Visit, basis: Basis) -> Answer {
-  is_left_untied = basis is :home | :second_home and not @ties.has(visit.device)
+  is_at_home = basis is :home | :second_home
   :allow(Allowed {
     basis,
     travel_days_left: @travel_days_left(visit.member, visit.date.year),
-    tied: if is_left_untied { false } else { none },
+    tied: if is_at_home and @was_left_untied(visit.device) { false } else { none },
   })
 }
 
