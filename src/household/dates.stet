@@ -58,7 +58,7 @@ fn Household.date_reached(self, date: Date) -> Date {
   }
 
   latest = @latest_known_date() else return date
-  if time.days_between(date, latest) > 0 { latest } else { date }
+  max(latest, date)
 }
 
 fn Household.note_date(edit self, date: Date) {

@@ -91,7 +91,7 @@ pub fn Household.accept_invitation(edit self, person: MemberId, date: Date, toda
   @note_date(accepted_on)
   invitation = @invitations.swap_remove(person) else panic("no invitation is an obstacle")
   @members[person] = Member { role: invitation.role }
-  @forget_warnings(person)
+  @clear_warnings_on_joining_or_leaving(person)
 }
 
 // Removes a member and releases the devices in their places, or withdraws an invitation.
@@ -135,7 +135,7 @@ pub fn Household.remove_member(edit self, person: MemberId) fails Rejection {
   @invitations.swap_remove(person)
   if @members.swap_remove(person) is not none {
     @former_members.add(person)
-    @forget_warnings(person)
+    @clear_warnings_on_joining_or_leaving(person)
   }
 
   prove every other: MemberId, device: DeviceId {

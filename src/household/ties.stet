@@ -75,7 +75,8 @@ pub spec fn Household.has_ties_after(
 }
 
 // Returns true if the member is at one of their homes, and then ties the device to it. If there's a
-// limit and they have no place for it, it stays untied, and so is missing from `ties`.
+// limit and they have no place for it, it stays untied, and so is missing from `ties`. Either way,
+// it clears the members' warnings about the device.
 pub fn Household.check_in(edit self, visit: Visit) -> Bool {
   spec counted = Visit { ..visit, date: counted_date(visit.date, visit.today) }
 
@@ -119,6 +120,34 @@ pub fn Household.check_in(edit self, visit: Visit) -> Bool {
 
   if visit.network == @home { @home_seen_on = max(@home_seen_on else date, date) }
 
+  @tie_if_there_is_room(visit, date)
+  @clear_warnings_on_check_in(visit.device, date)
+  true
+}
+
+// Ties the device to the home that it's at, or renews its tie, as of this date.
+fn Household.tie_if_there_is_room(edit self, visit: Visit, date: Date) {
+  proved require @is_member(visit.member)
+
+  spec counted = Visit { ..visit, date }
+  spec is_tying = not (old self).would_stay_untied(counted)
+
+  claim identical(self, Household { ..old self, ties: @ties, warnings: @warnings })
+  claim @is_tied(visit.device, date) == is_tying and @ties.has(visit.device) == is_tying
+  claim @has_ties_after(old self, counted, is_tying)
+  claim @adds_nothing_after(old self, date)
+
+  // The tie clears just the warnings that it reaches, even if it replaces another device's.
+  claim every addressee, day in @warnings { (old @warnings).get(addressee) == day }
+  claim every person: MemberId, device: DeviceId {
+    if (old self).warned_on(person, device) is some(day)
+        and not (is_tying and @is_member(person) and @would_tie(counted, device, day)) {
+      @warned_on(person, device) == day
+    } else {
+      @warned_on(person, device) is none
+    }
+  }
+
   if @ties.get(visit.device) is some(tie) {
     is_late = time.days_between(tie.checked_in_on, date) < 0
     if not is_late {
@@ -127,11 +156,7 @@ pub fn Household.check_in(edit self, visit: Visit) -> Bool {
   } else if @make_room(visit.member, date) {
     holder: MemberId? = if @policy.devices_per_member is none { none } else { visit.member }
     @ties[visit.device] = Tie { home: visit.network, checked_in_on: date, holder }
-  } else {
-    @clear_warnings(visit.device, date)
   }
-
-  true
 }
 
 // For a device that has just been used at a home, true if there was no place for it.
@@ -165,6 +190,7 @@ pub fn Household.release_device(edit self, device: DeviceId) fails Rejection {
   @release(device)
 }
 
+// This is the only way that a Tie is removed. What its check-in cleared stays cleared.
 fn Household.release(edit self, device: DeviceId) {
   proved require @ties.has(device)
 
@@ -180,7 +206,7 @@ fn Household.release(edit self, device: DeviceId) {
   claim @has_same_warnings(old self)
   claim every addressee, date in @warnings { (old @warnings).get(addressee) == date }
 
-  // The warnings that this tie has cleared would otherwise come back.
-  @clear_warnings(device, @ties[device].checked_in_on)
+  checked_in_on = @ties[device].checked_in_on
   @ties.retain((other, _) => other != device)
+  @clear_warnings_on_check_in(device, checked_in_on)
 }

@@ -232,7 +232,7 @@ fn Household.admit(edit self, visit: Visit) -> Basis? {
   if @is_tied(visit.device, visit.date) { return :tied_device }
   if not @spend_travel_day(visit.member, visit.date) { return none }
 
-  @lift_warning(visit)
+  @clear_warning_on_travel_day(visit)
   :travel_day
 }
 
