@@ -1,126 +1,46 @@
 # Family Plan Home Rules
 
-A library that decides which devices still belong to a streaming household, and a small command
-that drives it. It answers each attempt to watch with `allow`, `verify` or `refuse`, and names the
-simplest way to restore access.
+This is a library for a streaming service that wants to keep each plan to one household without
+locking out real families. It keeps track of which devices have been home, and allows for travel,
+for moving house and for children who live in two homes. It answers each attempt to watch with
+`allow`, `verify` or `refuse`, and names the simplest way to restore access. A small command runs a
+household through a list of events, so that you can try the rules without writing any code.
 
-## How it decides
-The first line that applies gives the answer. The first three are only for current members.
+## Try it
+In demo/household.json, Ann owns the plan and her home network is called `elm`. A device stays tied
+to the home for 30 days after it's used there, and a warning gives 7 days of grace. Run this from
+the project's top folder:
 
-| The viewer | The answer |
-|-|-|
-| is at the main home, or at their approved second home | `allow`, and the device is tied to that home, if there's a place for it |
-| is on a device that checked in at a home in the last `tie_days` | `allow` |
-| has spent this date already, or has a pass for it and a travel day left | `allow`, for one travel day a date |
-| hasn't been warned | `verify`. This is the warning, and the service has to show it |
-| was warned at most `grace_days` ago, or is within days that they were told of or verified for | `verify`, or `allow` once they've verified on that device and date |
-| is past both | `refuse` |
+    stet build
+    tmp/main demo/household.json <<'END'
+    {"event":"watch","date":"2027-01-01","member":"ann","device":"phone","network":"elm"}
+    {"event":"watch","date":"2027-01-20","member":"ann","device":"phone","network":"train"}
+    {"event":"watch","date":"2027-02-01","member":"ann","device":"phone","network":"hotel"}
+    {"event":"watch","date":"2027-02-09","member":"ann","device":"phone","network":"hotel"}
+    {"event":"issue_pass","member":"ann","from":"2027-02-09","through":"2027-02-12"}
+    {"event":"watch","date":"2027-02-09","member":"ann","device":"phone","network":"hotel"}
+    END
 
-A late event is judged by its own date, but by the present members, homes and ties. A warning that
-it gives is dated by the latest event that the household has had.
+The command prints one line for each event:
 
-The policy may have `verified_days_per_year`, which has to be more than `grace_days`. A person then
-uses one verified day for each date on which they verify, and each `verify` answer ends with
-`verified_days_left`: the limit, less the other dates that they've used in that calendar year, or 0
-for someone who never joined. At 0, verifying is rejected as `no_verified_days`, but the answer
-stays `verify` until the grace period ends, and its remedy still works.
+    {"result":"allow","basis":"home","travel_days_left":30}
+    {"result":"allow","basis":"tied_device","travel_days_left":30}
+    {"result":"verify","reason":"away_from_home","remedy":"get_travel_pass","grace_days_left":7}
+    {"result":"refuse","reason":"away_from_home","remedy":"get_travel_pass","warned_on":"2027-02-01"}
+    {"result":"done"}
+    {"result":"allow","basis":"travel_day","travel_days_left":29}
 
-## Moving, and moving back
-`declare_move` changes the main home, and the next move then has to wait `days_between_moves`. But
-during that wait the family can **move back** to the home that it left, unless that's dated before
-the move. A move back starts the wait anew, and can't itself be undone within it. A return once the
-wait is over is an ordinary move. A move that an earlier release saved can't be undone.
+Watching at home ties Ann's phone, so it also plays on the train. By February the tie has run out,
+and she's warned. For the next 7 days she could still watch by verifying, which means passing a
+check of the service's, such as a one-time code. After that she's refused. She follows the remedy
+and gets a travel pass, and watching then costs her one of the year's travel days.
 
-While a move back to the attempt's network would be accepted, an adult with no travel days left is
-told `declare_move`, however lately the main home was used.
-
-## Second homes
-The family requests a child's second home, and the service approves it. A child has one request at a
-time, so **a new request replaces the last**. While one is waiting, the child isn't told
-`request_second_home`, unless it's for what's now the main home.
-
-## Changing the grace period
-`set_grace_days` gives one household a new `grace_days`, for members and non-members alike. It
-counts from the dates of the warnings that already stand, and changes nothing else. If the policy
-has `verified_days_per_year`, a number that isn't less than that is rejected as `grace_too_long`.
-- A longer period helps at once, even someone who has already been refused.
-- A shorter one applies at once too, but **takes back no day that a viewer has been told they have
-  on a device**. If Ann was told on 1 March that her phone had 7 days left, and the period is then
-  cut to 2, she can still verify on it through 8 March, and its answers count down to that date. Her
-  other devices get 2 days.
-- An accepted verification keeps that person's grace on that device through its date, just as days
-  told of do. One that an earlier release saved keeps just its own date.
-
-A household that was saved before grace periods could change has only its standing warnings to show
-what was told. Those keep their whole period, on every device for a non-member. But a shorter period
-can cut into the days of a warning that was cleared before that save, unless the household is
-rebuilt from its log.
-
-## Releasing and limiting devices
-`release_device` unties a device, such as one that has been sold, until it's tied again at a home.
-
-The policy may have `devices_per_member`, which has to be at least 1. Each member then has that many
-places, and a device is tied only while it holds one. When a member checks in or watches at one of
-their homes, the first line that applies decides:
-
-| If | The device |
-|-|-|
-| it holds anyone's place | has its tie renewed, and the place stays that person's |
-| the member has a free place | takes it, and is tied |
-| a device in their places isn't tied on that date | replaces the one that checked in longest ago, which is released |
-| none of those | stays untied. The answer is still `allow` or `at_home`, but ends with `"tied":false` |
-
-Removing a member releases the devices in their places. Where bringing a device home would leave it
-untied, the remedy is `release_device`, and `then` is `check_in_at_home`. So that the family can
-choose one, the answer to `list_devices` ends with `places`: each `device` that holds a place, tied
-or not, in the order that they took them, with its `member` and its latest `checked_in_on`.
-
-Releases and places have two limits:
-- A release has no date, so a check-in that arrives after it ties the device again, whatever its
-  date. The family then has to release the device again.
-- An event without `today` is believed, even when it takes over a place. So a new device at home
-  whose clock is far ahead can release one whose tie is really still running.
-
-Apart from its grace period, a household keeps the policy that it was created with. To give it a new
-limit, on devices or on verified days, replay its log under the new policy (see "Replaying a log").
-
-## Give today's date
-Devices have bad clocks, so **a service should give `today` with every event**. It's the service's
-own date as it handles the event.
-- A `watch` or a `record_verification` counts in every way as dated `today`, whatever its `date`.
-- In `check_in`, `invite`, `accept_invitation` and `declare_move`, a `date` after `today` counts as
-  `today`. An earlier one stands, and **may be any amount early**, since a slow clock looks like a
-  late event. So a check-in can tie its device for too few days, or miss a place that has since come
-  free. An acceptance can use an invitation that has since expired, and a move can be rejected as
-  too soon or shorten the wait for the next.
-- It does nothing else. A pass or a listing may still be for the future.
-
-An event without `today` is believed, and so is a wrong `today`. One such date that's far ahead puts
-off the household's new refusals until then, and can keep a device tied, take another's place, block
-a move or get that attempt refused. One that's behind can backdate a warning. Dates already recorded
-stay, so to mend a household, replay its log with the right ones, as follows.
-
-## Replaying a log
-**Whenever a policy or an event was altered, end the log with `reset_warnings`.** A replay can't
-know what was shown, so a watch that was allowed at the time can become a warning that nobody saw.
-The event clears every standing warning, members' and non-members', so nobody is refused until
-they've been warned again and that grace period has ended. Keep it in the log for later replays.
-
-It changes nothing else, so days already told of stay. But such a replay can still change travel
-days and days told of, since it counts both by its own answers: a watch that was free may now spend
-a travel day, and a longer grace period that someone was told of may now be rejected.
+For a longer example, run `tmp/main demo/household.json demo/events.jsonl`.
 
 ## The command
-    stet build
-    tmp/main demo/household.json demo/events.jsonl
-
-The first file gives the owner, the home and the policy, whose fields src/policy.stet explains. The
-second, or else standard input, has an event on each line. Each gets a line of output, and nothing
-is saved between runs.
-
-    $ echo '{"event":"watch","date":"2027-02-01","member":"ann","device":"tv","network":"hotel"}' |
-        tmp/main demo/household.json
-    {"result":"verify","reason":"away_from_home","remedy":"get_travel_pass","grace_days_left":7}
+The command's first file gives the owner, the home and the policy, whose fields src/policy.stet
+explains. The second file, or else standard input, has an event on each line. Nothing is saved
+between runs.
 
 | `event` | Its other fields, besides the optional `today` |
 |-|-|
@@ -137,12 +57,12 @@ is saved between runs.
 | `set_grace_days` | `grace_days` (a whole number from 0 up) |
 | `reset_warnings` | none |
 
-A change that breaks a rule prints `{"result":"rejected","reason":…}`, and the run goes on. Malformed
-input stops it with exit code 1, and a wrong argument or an unreadable file with 2.
+A change that breaks a rule prints `{"result":"rejected","reason":…}`, and the run goes on.
+Malformed input stops it with exit code 1, and a wrong argument or an unreadable file with 2.
 
 ## The library
-Start at src/household.stet. To use it in another project, run `stet add DIR family/household`
-there, where DIR is this project's src folder.
+The library's main module is src/household.stet. To use it in another project, run
+`stet add DIR family/household` there, where DIR is this project's src folder.
 
     import time { Date }
     import family/household { Household, Visit }
@@ -158,16 +78,144 @@ there, where DIR is this project's src folder.
       plan.watch(Visit { date, member: "kit", device: "dads-tv", network: "oak", today })
     }
 
-It has no clock and does no I/O. Save a `Household` as JSON, or rebuild it from its log with
-`events.replay`. `check_in` returns whether the member is at a home, so under a limit, ask `is_tied`
-whether the device got a place. The service signs people in, and decides who may make each change,
-such as releasing a device or calling `set_grace_days` or `reset_warnings`. A type of the service's
-own that saves a `Household` inside it needs `is_saved = true`, so that an old one is upgraded as
-it's read.
+The library has no clock and does no I/O. The service signs people in, and decides who may make each
+change, such as releasing a device or calling `set_grace_days` or `reset_warnings`. `check_in`
+returns whether the member is at a home, so under a limit on devices, ask `is_tied` whether the
+device got a place.
+
+### Saving a household
+Save a `Household` as JSON, or rebuild it from its log with `events.replay`.
+- Read saves with `json.decode_saved`. Read that way, an earlier release refuses this one's saves,
+  rather than dropping the fields that it doesn't know.
+- A type of the service's own that holds a `Household` needs `is_saved = true` **from its first
+  save**. Without that, an old household isn't upgraded as it's read. If it's added later, the saves
+  made until then still open, but can lose days of grace that viewers were told of.
+- Keep a save's keys in order, since that decides which device gives up its place among equals.
+
+An earlier release's saves still open, and src/household/saved.stet lists what they lack. They have
+three limits:
+- A move that was saved before moves could be undone still can't be.
+- A verification that an earlier release saved keeps grace for just its own date.
+- A household that was saved before grace periods could change has only its standing warnings to
+  show what was told. Those keep their whole period, on every device for a non-member. But a shorter
+  period can cut into the days of a warning that was cleared before that save, unless the household
+  is rebuilt from its log.
+
+### Giving today's date
+Devices have bad clocks, so **a service should give `today` with every event**. It's the service's
+own date as it handles the event.
+- A `watch` or a `record_verification` counts in every way as dated `today`, whatever its `date`.
+- In `check_in`, `invite`, `accept_invitation` and `declare_move`, a `date` after `today` counts as
+  `today`. An earlier one stands, and **may be any amount early**, since a slow clock looks like a
+  late event. So a check-in can tie its device for too few days, or miss a place that has since come
+  free. An acceptance can use an invitation that has since expired, and a move can be rejected as
+  too soon or shorten the wait for the next.
+- It does nothing else. A pass or a listing may still be for the future.
+
+An event without `today` is believed, and so is a wrong `today`. One such date that's far ahead puts
+off the household's new refusals until then, and can keep a device tied, take another's place, block
+a move or get that attempt refused. One that's behind can backdate a warning. Dates already recorded
+stay, so to mend a household, replay its log with the right ones, as follows.
+
+### Replaying a log
+Apart from its grace period, a household keeps the policy that it was created with. To give it a new
+limit, on devices or on verified days, replay its log under the new policy. The log's events then
+count toward that limit, and its changes of grace period are judged by it.
+
+**Whenever a policy or an event was altered, end the log with `reset_warnings`.** A replay can't
+know what was shown, so a watch that was allowed at the time can become a warning that nobody saw.
+The event clears every standing warning, members' and non-members', so nobody is refused until
+they've been warned again and that grace period has ended. Keep it in the log for later replays.
+
+It changes nothing else, so days already told of stay. But such a replay can still change travel
+days and days told of, since it counts both by its own answers: a watch that was free may now spend
+a travel day, and a longer grace period that someone was told of may now be rejected.
+
+## The rules
+These are the main rules, and NOTES.md has the smaller ones.
+
+### Who may watch
+The first line that applies gives the answer. The first three are only for current members.
+
+| The viewer | The answer |
+|-|-|
+| is at the main home, or at their approved second home | `allow`, and the device is tied to that home, if there's a place for it |
+| is on a device that checked in at a home in the last `tie_days` | `allow` |
+| has spent this date already, or has a pass for it and a travel day left | `allow`, for one travel day a date |
+| hasn't been warned | `verify`. This is the warning, and the service has to show it |
+| was warned at most `grace_days` ago, or is within days that they were told of or verified for | `verify`, or `allow` once they've verified on that device and date |
+| is past both | `refuse` |
+
+A late event is judged by its own date, but by the present members, homes and ties, so a late watch
+at a home that has since been left can spend a travel day. A warning that a late event gives is
+dated by the household's latest watch, check-in or accepted change.
+
+The policy may have `verified_days_per_year`, which has to be more than `grace_days`. A person then
+uses one verified day for each date on which they verify, and each `verify` answer ends with
+`verified_days_left`: the limit, less the other dates that they've used in that calendar year, or 0
+for someone who never joined. At 0, verifying is rejected as `no_verified_days`, but the answer
+stays `verify` until the grace period ends, and its remedy still works.
+
+### Moving, and moving back
+`declare_move` changes the main home, and the next move then has to wait `days_between_moves`. But
+during that wait the family can **move back** to the home that it left, unless that's dated before
+the move. A move back starts the wait anew, and can't itself be undone within it. A return once the
+wait is over is an ordinary move.
+
+While a move back to the attempt's network would be accepted, an adult with no travel days left is
+told `declare_move`, however lately the main home was used. So after a real move, an adult who only
+visits the old home may be told that too. Following it can shut the family out of its new home for a
+whole wait, so **a service should confirm a move back**.
+
+### Second homes
+The family requests a child's second home, and the service approves it. A child has one request at a
+time, so **a new request replaces the last**. While one is waiting, the child isn't told
+`request_second_home`, unless it's for what's now the main home.
+
+### Changing the grace period
+`set_grace_days` gives one household a new `grace_days`, for members and non-members alike. It
+counts from the dates of the warnings that already stand, and changes nothing else. If the policy
+has `verified_days_per_year`, a number that isn't less than that is rejected as `grace_too_long`.
+- A longer period helps at once, even someone who has already been refused. Its extra days can be
+  taken back until the viewer has been told of them or has verified for them.
+- A shorter one applies at once too, but **takes back no day that a viewer has been told they have
+  on a device**. If Ann was told on 1 March that her phone had 7 days left, and the period is then
+  cut to 2, she can still verify on it through 8 March, and its answers count down to that date. Her
+  other devices get 2 days.
+- An accepted verification keeps that person's grace on that device through its date, just as days
+  told of do.
+
+### Releasing and limiting devices
+`release_device` unties a device, such as one that has been sold, until it's tied again at a home.
+
+The policy may have `devices_per_member`, which has to be at least 1. Each member then has that many
+places, and a device is tied only while it holds one. It keeps its place when its tie runs out. When
+a member checks in or watches at one of their homes, the first line that applies decides:
+
+| If | The device |
+|-|-|
+| it holds anyone's place | has its tie renewed, and the place stays that person's |
+| the member has a free place | takes it, and is tied |
+| a device in their places isn't tied on that date | replaces the one that checked in longest ago, which is released |
+| none of those | stays untied. The answer is still `allow` or `at_home`, but ends with `"tied":false` |
+
+Of devices that checked in equally long ago, the first to have taken its place gives it up. Removing
+a member releases the devices in their places, so without a limit it releases none.
+
+Where bringing a device home would leave it untied, the remedy is `release_device`, and the answer's
+`then`, its second step, is `check_in_at_home`. So that the family can choose a device, the answer
+to `list_devices` ends with `places`. That lists each `device` that holds a place, tied or not, in
+the order that they took them, with its `member` and its latest `checked_in_on`.
+
+Releases and places have two limits:
+- A release has no date, so a check-in that arrives after it ties the device again, whatever its
+  date. The family then has to release the device again.
+- An event without `today` is believed, even when it takes over a place. So a new device at home
+  whose clock is far ahead can release one whose tie is really still running.
 
 ## What's proved
 These hold of the library, for any history of events and whatever order its dates come in. An
-event's date here is the one that it counts as (see "Give today's date").
+event's date here is the one that it counts as (see "Giving today's date").
 
 **Warnings and grace**
 - Nobody is refused without a warning that still stands: an earlier `verify` answer that gave them
@@ -250,24 +298,27 @@ event's date here is the one that it counts as (see "Give today's date").
 - A saved household is trusted to be what was saved, apart from the checks below.
 
 ## What's only tested
-A plain model in src/model.tests works out every outcome of generated histories by itself, which
-reach every basis, reason, remedy and rejection. That and the examples are all that check:
-- That each step named is the simplest, in NOTES.md's order, and which reason a member is given.
-- How long the main home counts as unused, including one that has never been used.
-- That a warning isn't dated later than it should be or cleared too soon, and that an answer's days
-  left include all of those that were kept from a longer period.
-- That `events.apply`, which `replay` and the command use, hands each event to the right call and
-  returns its answer. Many of the rules above are proved only of `Household`'s own methods.
-- Which rejection is named, and when a removal or the withdrawal of a request is accepted.
-- The order of `list_devices`, that its `places` leaves none out, and a check-in's `"tied":false`.
-- Which device gives up its place among equals, and that only one does.
+A plain model in src/model.tests works out every outcome of generated histories by itself, and those
+histories reach every basis, reason, remedy and rejection. Only that model and the hand-written
+tests check the following:
+- Each step named is the simplest, in NOTES.md's order, and a member is given the right reason.
+- The main home counts as unused for the right length of time, even if it has never been used.
+- A warning isn't dated later than it should be or cleared too soon, and an answer's days left
+  include all of those that were kept from a longer period.
+- `events.apply`, which `replay` and the command use, hands each event to the right call and returns
+  its answer. Many of the rules above are proved only of `Household`'s own methods.
+- The right rejection is named, and a removal or the withdrawal of a request is accepted when it
+  should be.
+- `list_devices` is in order, its `places` leaves none out, and a check-in says `"tied":false` when
+  it should.
+- Among equals, the right device gives up its place, and only one does.
 
 Saving a household, reading an earlier release's, dating the warnings of one that was saved, adding
-the library to another project, and the command's input and output have tests of their own.
+the library to another project, and the command's input and output are also tested and not proved.
+
+To check all of this, run `stet prove --thorough` and then `stet test --thorough --scripts`.
 
 ## What's checked as it runs
 Ids, dates and the policy are checked as they're read. So is a saved household: that it has its
 owner, keeps its limits on members, devices, travel days and verified days, gives only children
 second homes, and has verifications only for people who have joined, each counted toward any limit.
-
-NOTES.md has the open questions and the smaller rules.
